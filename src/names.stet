@@ -1,0 +1,119 @@
+// Reads a line of a listing as the path of a CMIP6 file, such as
+// …/v20190624/tas_day_UKESM1-0-LL_historical_r1i1p1f2_gn_18500101-19491230.nc.
+// No calendar is known here, so February 30 is as good as any other date.
+import ./calendars { Date, Day, Month, Year }
+
+pub data Run { model: Text, experiment: Text, member: Text }
+
+// Files may be joined only if they agree on all of this.
+pub data SeriesId { run: Run, table_id: Text, variable: Text, grid: Text }
+
+pub Run is Ordered
+pub SeriesId is Ordered
+
+pub fn SeriesId.text(self) -> Text {
+  "{@run.model} {@run.experiment} {@run.member} {@table_id} {@variable} {@grid}"
+}
+
+// How often a file has a time step, and how many digits its dates are written with.
+pub table Frequency | digits: Int {
+  yearly            | 4
+  monthly           | 6
+  daily             | 8
+  six_hourly        | 12
+  three_hourly      | 12
+  hourly            | 12
+}
+
+pub type MinuteOfDay = Int where 0 <= it < 24 * 60
+
+// The time of a step. Parts that the name leaves out are the earliest that they could be.
+pub data Stamp { date: Date, minute: MinuteOfDay }
+
+// A revision is the number in a folder's name, such as v20190624. A higher one is newer.
+pub const no_revision = -1
+
+pub data ListedFile {
+  path: Text,
+  series: SeriesId,
+  revision: Int,
+  frequency: Frequency,
+  first: Stamp,
+  last: Stamp,
+}
+
+pub table Problem | message: Str {
+  not_cmip6       | "isn't a CMIP6 file name"
+  unknown_table   | "has a table whose time step isn't known"
+  no_dates        | "has no dates"
+  wrong_digits    | "has dates that aren't written as its table's are"
+  no_such_time    | "has a month, a day or a time that's out of range"
+}
+
+const name_bytes = ascii_set_where(c => c is 'a'..='z' | 'A'..='Z' | '0'..='9' | '-')
+
+// Returns none for a fixed field or a climatology, which has no time steps to cover.
+pub fn parse(path: Str) -> ListedFile? {
+  (folder, name) = split_path(path)
+  stem = name.strip_suffix(".nc") else fail Problem.not_cmip6
+  parts = stem.split('_').list()
+  [variable, table_id, model, experiment, member, grid, ..] = parts else fail Problem.not_cmip6
+  is_plain = parts.all(part => not part.is_empty() and part.skip(0, name_bytes) == part.size)
+
+  // Older names have no grid, so their dates are where it should be.
+  if not is_plain or parts.size > 7 or not grid[0].is_letter() { fail Problem.not_cmip6 }
+
+  dates = parts.get(6) else {
+    if table_id.contains("fx") { return none }
+    fail Problem.no_dates
+  }
+
+  if dates.ends_with("-clim") { return none }
+
+  frequency = frequency_of(table_id) else fail Problem.unknown_table
+  (first, some(last)) = dates.cut('-') else fail Problem.wrong_digits
+  ListedFile {
+    path,
+    series: SeriesId { run: Run { model, experiment, member }, table_id, variable, grid },
+    revision: revision_of(split_path(folder).1),
+    frequency,
+    first: parse_stamp(first, frequency),
+    last: parse_stamp(last, frequency),
+  }
+}
+
+// Returns the folder and the last name of a path.
+fn split_path(path: Str) -> (Str, Str) {
+  (before, after) = path.cut_last('/')
+  if after is some(name) { (before, name) } else { ("", path) }
+}
+
+fn revision_of(folder_name: Str) -> Int {
+  digits = folder_name.strip_prefix("v") else return no_revision
+  digits.parse_digits(10) else no_revision
+}
+
+// A table's name has its frequency in it, as Amon and 6hrLev do. AERhr is the exception.
+fn frequency_of(table_id: Str) -> Frequency? {
+  if table_id.contains("6hr") { return :six_hourly }
+  if table_id.contains("3hr") { return :three_hourly }
+  if table_id.contains("1hr") or table_id == "AERhr" { return :hourly }
+  if table_id.contains("day") { return :daily }
+  if table_id.contains("mon") { return :monthly }
+  if table_id.contains("yr") { return :yearly }
+  none
+}
+
+// Reads as much of YYYYMMDDhhmm as the frequency calls for.
+fn parse_stamp(text: Str, frequency: Frequency) -> Stamp {
+  if text.size != frequency.digits { fail Problem.wrong_digits }
+
+  padded = text + "000001010000"[text.size..]
+  number = padded.parse_digits(10) else fail Problem.wrong_digits
+  month = Month.of(number / 1_000_000 % 100) else fail Problem.no_such_time
+  day = Day.of(number / 10_000 % 100) else fail Problem.no_such_time
+  (hour, minute) = (number / 100 % 100, number % 100)
+  if hour >= 24 or minute >= 60 { fail Problem.no_such_time }
+
+  Stamp { date: Date { year: Year(number / 100_000_000), month, day }, minute: hour * 60 + minute }
+}
