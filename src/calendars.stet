@@ -1,6 +1,7 @@
 // The three calendars. Each is a table of the day on which each month starts. Python gives the
 // lengths of the real months, and the others are worked out here.
 import ./real_calendar { MonthLength, RealCalendar }
+import ./spans { Span }
 
 const last_year = 9999  // A file name has four digits for the year.
 const month_count = (last_year + 1) * 12
@@ -67,6 +68,14 @@ pub fn Calendar.date_of(self, day_number: Int) -> Date {
 
   month = @month_starts.partition_point(start => start <= day_number) - 1
   Date { year: month / 12, month: month % 12 + 1, day: day_number - @month_starts[month] + 1 }
+}
+
+// Returns the days from `first` through `last`. Neither has to exist in this calendar, so
+// December 31 can end a period whose last day here is December 30.
+pub fn Calendar.days_between(self, first: Date, last: Date) -> Span {
+  start = @month_starts[first.month_number()] + min(first.day - 1, @month_length(first))
+  end = @month_starts[last.month_number()] + min(last.day, @month_length(last))
+  Span { start, end: max(start, end) }
 }
 
 pub type Calendars { real: Calendar, no_leap: Calendar, day_360: Calendar }

@@ -1,0 +1,80 @@
+// Numbers the time steps of one frequency in one calendar, from the start of the year 0.
+import ./calendars { Calendar, Date }
+import ./names { Frequency, MinuteOfDay, Stamp }
+import ./spans { Span }
+
+const minutes_per_day = 24 * 60
+
+// A step that's shorter than a day is the part of the day that its stamp falls in. So a
+// three-hourly stamp of 01:30 is the same step as one of 00:00.
+pub data Axis { calendar: read Calendar, frequency: Frequency }
+
+type StepLength = year | month | minutes(Int)
+
+table step_length(frequency: Frequency) -> StepLength {
+  :yearly       => :year
+  :monthly      => :month
+  :daily        => :minutes(minutes_per_day)
+  :six_hourly   => :minutes(6 * 60)
+  :three_hourly => :minutes(3 * 60)
+  :hourly       => :minutes(60)
+}
+
+// Whether the length of a month makes any difference to the steps.
+pub fn counts_days(frequency: Frequency) -> Bool { step_length(frequency) is :minutes(_) }
+
+fn Axis.step_at(self, stamp: Stamp) -> Int {
+  require @calendar.has(stamp.date)
+
+  match step_length(@frequency) {
+    :year => stamp.date.year
+    :month => stamp.date.month_number()
+    :minutes(length) => (@calendar.day_number(stamp.date) * minutes_per_day + stamp.minute) / length
+  }
+}
+
+// Returns how many minutes into its step a stamp is.
+pub fn Axis.offset_of(self, stamp: Stamp) -> Int {
+  if step_length(@frequency) is :minutes(length) { stamp.minute % length } else { 0 }
+}
+
+// The reasons why a file's two stamps give no span of steps.
+pub type Fault = no_such_date(Date) | ends_before_start | partial_step
+
+// Returns the steps from `first` through `last`.
+pub fn Axis.span_of(self, first: Stamp, last: Stamp) -> Span {
+  if not @calendar.has(first.date) { fail Fault.no_such_date(first.date) }
+  if not @calendar.has(last.date) { fail Fault.no_such_date(last.date) }
+  if @offset_of(first) != @offset_of(last) { fail Fault.partial_step }
+
+  (first_step, last_step) = (@step_at(first), @step_at(last))
+  if last_step < first_step { fail Fault.ends_before_start }
+  Span { start: first_step, end: last_step + 1 }
+}
+
+// Returns the steps that have any of this calendar's days from `first` through `last`.
+pub fn Axis.steps_between(self, first: Date, last: Date) -> Span {
+  days = @calendar.days_between(first, last)
+  if days.count() == 0 { return Span { start: 0, end: 0 } }
+
+  opening = Stamp { date: @calendar.date_of(days.start), minute: 0 }
+  closing = Stamp { date: @calendar.date_of(days.end - 1), minute: minutes_per_day - 1 }
+  Span { start: @step_at(opening), end: @step_at(closing) + 1 }
+}
+
+// Writes the time that's `offset` minutes into a step, as precisely as a file name would.
+pub fn Axis.label(self, step: Int, offset: Int = 0) -> Text {
+  match step_length(@frequency) {
+    :year => step.zero_pad(4)
+    :month => "{(step / 12).zero_pad(4)}-{(step % 12 + 1).zero_pad(2)}"
+    :minutes(length) => {
+      minutes = step * length + offset
+      date = @calendar.date_of(minutes / minutes_per_day).text()
+      if @frequency == :daily { date } else { "{date}T{clock_time(minutes % minutes_per_day)}" }
+    }
+  }
+}
+
+fn clock_time(minute: MinuteOfDay) -> Text {
+  "{(minute / 60).zero_pad(2)}:{(minute % 60).zero_pad(2)}"
+}
