@@ -1,0 +1,105 @@
+// Chooses a file for each step of a period. Steps are just numbers here.
+import ./spans { Span }
+
+// What one file has to offer.
+pub data Offer { span: Span, revision: Int }
+
+// Steps in a row that come from one offer, which `source` is the index of, or that are missing.
+pub data Piece { span: Span, source: Size? }
+
+// The piece is missing only if nobody offers any of it. Otherwise its source has all of it, and
+// nothing newer has any of it.
+pub spec fn is_well_chosen(piece: Piece, offers: [Offer]) -> Bool {
+  match piece.source {
+    none => every offer in offers { not meet(offer.span, piece.span) }
+    some(source) => source < offers.size
+      and offers[source].span.start <= piece.span.start
+      and piece.span.end <= offers[source].span.end
+      and every offer in offers {
+        if meet(offer.span, piece.span) { offer.revision <= offers[source].revision }
+      }
+  }
+}
+
+spec fn meet(a: Span, b: Span) -> Bool { max(a.start, b.start) < min(a.end, b.end) }
+
+// Each step of the period is in exactly one piece, and no other step is in any.
+pub spec fn divides(pieces: [Piece], period: Span) -> Bool {
+  every step: Int {
+    pieces.count(piece => piece.span.has(step)) == if period.has(step) { 1 } else { 0 }
+  }
+}
+
+// Returns the period's pieces in order. Between offers of one revision, the earlier in the list
+// wins.
+pub fn choose(offers: [Offer], period: Span) -> List<Piece> {
+  require every i in 1..offers.size { offers[i - 1].span.start <= offers[i].span.start }
+  claim divides(result, period)
+  claim every chosen in result { is_well_chosen(chosen, offers) }
+
+  var pieces = List<Piece>(), at = period.start
+  var open = List<Size>(), next = 0  // The offers that have step `at`, and the first that's later.
+  while at < period.end {
+    invariant period.start <= at <= period.end and 0 <= next <= offers.size
+    invariant divides(pieces, Span { start: period.start, end: at })
+    invariant every done in pieces { is_well_chosen(done, offers) }
+    invariant if pieces.last() is some(last) { last.span.end == at }
+    invariant every index in open { index < next and offers[index].span.start <= at }
+    invariant every index in 0..next { offers[index].span.end <= at or open.has(index) }
+
+    while next < offers.size and offers[next].span.start <= at {
+      invariant every index in open { index < next and offers[index].span.start <= at }
+      invariant every index in 0..next { offers[index].span.end <= at or open.has(index) }
+
+      open.push(next)
+      next += 1
+    }
+
+    open.retain(index => offers[index].span.end > at)
+    source: Size? = open.max_by(index => offers[index].revision)
+
+    // The choice stands until its source ends or another offer starts.
+    var end = period.end
+    if source is some(index) { end = min(end, offers[index].span.end) }
+    if next < offers.size { end = min(end, offers[next].span.start) }
+
+    piece = Piece { span: Span { start: at, end }, source }
+    prove is_well_chosen(piece, offers)
+    add_piece(edit pieces, piece)
+    at = end
+  }
+
+  pieces
+}
+
+// Lengthens the last piece instead, if it has the same source.
+fn add_piece(edit pieces: List<Piece>, piece: Piece) {
+  if edit pieces.last() is some(last) and last.source == piece.source {
+    last.span = Span { start: last.span.start, end: piece.span.end }
+  } else {
+    pieces.push(piece)
+  }
+}
+
+// Steps that the offer `loser` has, but that come from `winner`.
+pub data Overlap { span: Span, winner: Size, loser: Size }
+
+// `pieces` is what `choose` gave for these offers. The result is in order of time.
+pub fn overlaps(offers: [Offer], pieces: [Piece]) -> List<Overlap> {
+  var found = List<Overlap>()
+  for loser, offer in offers {
+    first = pieces.partition_point(piece => piece.span.end <= offer.span.start)
+    for piece in pieces[first..] {
+      (start, end) = (max(piece.span.start, offer.span.start), min(piece.span.end, offer.span.end))
+      if start >= end { break }
+
+      winner = piece.source else panic("a step that's offered isn't missing")
+      if winner != loser {
+        found.push(Overlap { span: Span { start, end }, winner, loser })
+      }
+    }
+  }
+
+  found.sort_by(overlap => overlap.span.start)
+  found
+}
