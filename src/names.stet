@@ -6,10 +6,7 @@ import ./calendars { Date, Day, Month, Year }
 pub data Run { model: Text, experiment: Text, member: Text }
 
 // Files may be joined only if they agree on all of this.
-pub data SeriesId { run: Run, table_id: Text, variable: Text, grid: Text }
-
-pub Run is Ordered
-pub SeriesId is Ordered
+pub data SeriesId { run: Run, table_id: Text, variable: Text, grid: Text, frequency: Frequency }
 
 pub fn SeriesId.text(self) -> Text {
   "{@run.model} {@run.experiment} {@run.member} {@table_id} {@variable} {@grid}"
@@ -33,16 +30,10 @@ pub data Stamp { date: Date, minute: MinuteOfDay }
 // A revision is the number in a folder's name, such as v20190624. A higher one is newer.
 pub const no_revision = -1
 
-pub data ListedFile {
-  path: Text,
-  series: SeriesId,
-  revision: Int,
-  frequency: Frequency,
-  first: Stamp,
-  last: Stamp,
-}
+pub data ListedFile { path: Text, series: SeriesId, revision: Int, first: Stamp, last: Stamp }
 
 pub table Problem | message: Str {
+  not_utf8        | "isn't UTF-8"
   not_cmip6       | "isn't a CMIP6 file name"
   unknown_table   | "has a table whose time step isn't known"
   no_dates        | "has no dates"
@@ -74,9 +65,14 @@ pub fn parse(path: Str) -> ListedFile? {
   (first, some(last)) = dates.cut('-') else fail Problem.wrong_digits
   ListedFile {
     path,
-    series: SeriesId { run: Run { model, experiment, member }, table_id, variable, grid },
+    series: SeriesId {
+      run: Run { model, experiment, member },
+      table_id,
+      variable,
+      grid,
+      frequency,
+    },
     revision: revision_of(split_path(folder).1),
-    frequency,
     first: parse_stamp(first, frequency),
     last: parse_stamp(last, frequency),
   }

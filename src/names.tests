@@ -5,9 +5,8 @@ test "a path gives its series, revision and dates" {
   run = Run { model: "UKESM1-0-LL", experiment: "ssp585", member: "r2i1p1f2" }
   expect file_at(path) == ListedFile {
     path,
-    series: SeriesId { run, table_id: "3hr", variable: "ua", grid: "gn" },
+    series: SeriesId { run, table_id: "3hr", variable: "ua", grid: "gn", frequency: :three_hourly },
     revision: 20190624,
-    frequency: :three_hourly,
     first: Stamp { date: Date { year: 2015, month: 1, day: 1 }, minute: 90 },
     last: Stamp { date: Date { year: 2049, month: 2, day: 30 }, minute: 22 * 60 + 30 },
   }

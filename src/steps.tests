@@ -5,7 +5,7 @@ import ./names
 fn steps_in(kind: Kind, table_id: Str, dates: Str) -> Text {
   file = names.parse("tas_{table_id}_M_historical_r1_gn_{dates}.nc") else panic("it has steps")
   calendars = Calendars.load()
-  axis = Axis { calendar: calendars.of(kind), frequency: file.frequency }
+  axis = Axis { calendar: calendars.of(kind), frequency: file.series.frequency }
   describe(axis, axis.span_of(file.first, file.last), axis.offset_of(file.first))
 }
 

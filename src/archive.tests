@@ -1,0 +1,63 @@
+import ./samples { daily, with_archive }
+
+// Lists each series' model, with the number of steps in each usable file.
+fn step_counts(paths: [Text]) -> List<(Text, List<Int>)> {
+  with_archive(paths, (archive, _) => {
+    archive.all_series.map(one => (copy one.id.run.model, one.files.map(file => file.span.count())))
+  })
+}
+
+test "the same dates are judged by each model's own calendar" {
+  paths = ["Real", "NoLeap", "Day360"].flat_map(model => {
+    ["20000101-20000229", "20000101-20000230", "20000101-20001231"].map(
+      dates => daily(model, dates)
+    )
+  })
+
+  expect step_counts(paths) == [("Day360", [60, 59]), ("NoLeap", [365]), ("Real", [366, 60])]
+}
+
+test "names that differ in any part but their dates are different series" {
+  paths: List<Text> = [
+    "tas_day_Real_hist_r1_gn_20000101-20000101.nc",
+    "tas_day_Standard_hist_r1_gn_20000102-20000102.nc",
+    "tas_day_Real_ssp585_r1_gn_20000102-20000102.nc",
+    "tas_day_Real_hist_r2_gn_20000102-20000102.nc",
+    "tas_day_Real_hist_r1_gr_20000102-20000102.nc",
+    "tas_Eday_Real_hist_r1_gn_20000102-20000102.nc",
+    "pr_day_Real_hist_r1_gn_20000102-20000102.nc",
+  ]
+
+  expect step_counts(paths).map(((_, counts)) => counts.size) == List.filled(7, 1)
+}
+
+test "days aren't counted where the standard calendar is Julian" {
+  paths = [
+    daily("Real", "15821014-15821031"),
+    daily("Standard", "15821014-15821031"),
+    daily("Standard", "15821015-15821031"),
+    "tas_Amon_Standard_past1000_r1_gn_085001-085012.nc",
+  ]
+
+  expect step_counts(paths) == [("Real", [18]), ("Standard", [17]), ("Standard", [12])]
+}
+
+test "blank lines, comments, repeats and fixed fields add nothing" {
+  path = daily("Real", "20000101-20000105")
+  lines: List<Text> = ["", "# from the archive", path, " {path} ", "orog_fx_Real_hist_r1_gn.nc"]
+  expect step_counts(lines) == [("Real", [5])]
+  expect with_archive(lines, (archive, _) => archive.bad_lines.is_empty())
+}
+
+test "what can't be used is kept, to be reported" {
+  var listing = Listing()
+  listing.add_line("README")
+  listing.add_line([0xff])
+  listing.add_line(daily("Other", "20000101-20000105"))
+  listing.add_line(daily("Other", "20000106-20000109"))
+
+  calendars = Calendars.load()
+  archive = Archive(listing, Map(), calendars)
+  expect archive.all_series.is_empty() and archive.undeclared == Map.of_pairs([("Other", 2)])
+  expect archive.bad_lines.map(line => line.problem) == [:not_cmip6, :not_utf8]
+}
