@@ -68,3 +68,8 @@ pub fn Series.axis(self) -> Axis { Axis { calendar: @calendar, frequency: @id.fr
 pub fn Series.offers(self) -> List<Offer> {
   @files.map(file => Offer { span: file.span, revision: file.listed.revision })
 }
+
+// Returns the steps from the first that any file has to the last.
+pub fn Series.extent(self) -> Span? {
+  Span { start: (try @files.first()).span.start, end: try @files.map(file => file.span.end).max() }
+}

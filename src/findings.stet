@@ -1,0 +1,102 @@
+// Finds and words what's wrong with an archive.
+import printf
+import ./archive { Archive }
+import ./calendars { Kind }
+import ./coverage { Overlap, Piece }
+import ./declarations { gregorian_start }
+import ./names { no_revision }
+import ./series { Reason, Series }
+import ./spans { Span }
+
+pub table Topic | label: Str | is_problem: Bool = true {
+  empty         | "empty"
+  bad_name      | "bad name"
+  undeclared    | "undeclared"
+  left_out      | "left out"
+  gap           | "gap"
+  overlap       | "overlap"
+  replaced      | "replaced" | false
+}
+
+pub data Finding { topic: Topic, detail: Text }
+
+pub fn Finding.line(self) -> Text { "{@topic.label}: {printf.replace_control_chars(@detail)}" }
+
+// Returns everything that `check` reports.
+pub fn check(archive: Archive) -> List<Finding> {
+  var found = doubts(archive)
+  for one in archive.all_series {
+    extent = one.extent() else continue
+    pieces = coverage.choose(one.offers(), extent)
+    found += gaps(one, pieces) + overlaps(one, pieces)
+  }
+
+  found
+}
+
+// Returns what could make an answer wrong for any period. A file that isn't used might have been
+// the newest revision.
+pub fn doubts(archive: Archive) -> List<Finding> {
+  var found = List<Finding>()
+  if archive.all_series.is_empty() and archive.undeclared.is_empty() {
+    found.push(Finding { topic: :empty, detail: "no file with time steps is listed" })
+  }
+
+  for line in archive.bad_lines {
+    found.push(Finding { topic: :bad_name, detail: "{line.text} {line.problem.message}" })
+  }
+
+  for model, count in archive.undeclared {
+    files = count.with_noun("file is", "files are")
+    detail = "{model} has no declared calendar, so its {files} left out"
+    found.push(Finding { topic: :undeclared, detail })
+  }
+
+  for one in archive.all_series {
+    for file in one.left_out {
+      detail = "{file.listed.path}: {explain(file.reason, one.calendar.kind)}"
+      found.push(Finding { topic: :left_out, detail })
+    }
+  }
+
+  found
+}
+
+fn explain(reason: Reason, kind: Kind) -> Text {
+  match reason {
+    :bad_dates(:no_such_date(date)) => "{date.text()} isn't in the {kind.title} calendar"
+    :bad_dates(:ends_before_start) => "it ends before it starts"
+    :bad_dates(:partial_step) => "its times aren't a whole number of steps apart"
+    :julian => "its model's calendar is Julian before {gregorian_start.text()}"
+  }
+}
+
+fn gaps(one: Series, pieces: [Piece]) -> List<Finding> {
+  pieces
+    .filter(piece => piece.source is none)
+    .map(piece => Finding { topic: :gap, detail: place(one, piece.span, 0) })
+}
+
+pub fn overlaps(one: Series, pieces: [Piece]) -> List<Finding> {
+  coverage.overlaps(one.offers(), pieces).map(overlap => describe_overlap(one, overlap))
+}
+
+fn describe_overlap(one: Series, overlap: Overlap) -> Finding {
+  winner = one.files[overlap.winner].listed
+  loser = one.files[overlap.loser].listed
+  where_it_is = place(one, overlap.span, one.axis().offset_of(winner.first))
+
+  // A file with no revision loses, but nothing says that it's the older one.
+  if loser.revision != no_revision and loser.revision < winner.revision {
+    Finding { topic: :replaced, detail: "{where_it_is}: {winner.path} replaces {loser.path}" }
+  } else {
+    detail = "{where_it_is}: {winner.path} is used, but isn't known to be newer than {loser.path}"
+    Finding { topic: :overlap, detail }
+  }
+}
+
+fn place(one: Series, span: Span, offset: Int) -> Text {
+  axis = one.axis()
+  (first, last) = (axis.label(span.start, offset), axis.label(span.end - 1, offset))
+  "{one.id.text()}, {first} to {last} ({span.count().with_noun("step", "steps")})"
+}

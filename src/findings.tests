@@ -1,0 +1,54 @@
+import ./samples { daily, with_archive }
+
+fn report(paths: [Text]) -> List<Text> {
+  with_archive(paths, (archive, _) => check(archive).map(finding => finding.line()))
+}
+
+test "December 31 is a gap only in a calendar that has it" {
+  paths = ["Day360", "NoLeap"].flat_map(model => {
+    [daily(model, "20000101-20001230"), daily(model, "20010101-20010630")]
+  })
+
+  expect report(paths).filter(line => line.starts_with("gap"))
+    == ["gap: NoLeap hist r1 day tas gn, 2000-12-31 to 2000-12-31 (1 step)"]
+}
+
+test "a newer revision replaces an older one, by its number and not its spelling" {
+  (older, newer) =
+    (daily("Real", "20000101-20001231", "v9"), daily("Real", "20000201-20000229", "v10"))
+  place = "Real hist r1 day tas gn, 2000-02-01 to 2000-02-29 (29 steps)"
+  expect report([older, newer]) == ["replaced: {place}: {newer} replaces {older}"]
+}
+
+test "an overlap that revisions don't settle is a problem, in any order" {
+  cases = [
+    (daily("Real", "20000101-20000131"), daily("Real", "20000131-20000331")),
+    (daily("Real", "20000131-20000331"), daily("Real", "20000131-20000131")),
+    (daily("Real", "20000131-20000131", "a/v1"), daily("Real", "20000131-20000131", "b/v1")),
+    (daily("Real", "20000131-20000331", "v0"), daily("Real", "20000101-20000131", "latest")),
+  ]
+
+  place = "Real hist r1 day tas gn, 2000-01-31 to 2000-01-31 (1 step)"
+  for (winner, loser) in cases {
+    line = "overlap: {place}: {winner} is used, but isn't known to be newer than {loser}"
+    expect report([winner, loser]) == [line] and report([loser, winner]) == [line]
+  }
+}
+
+test "each file that isn't used is reported" {
+  backward = daily("Real", "20000201-20000131")
+  impossible = daily("Real", "20000131-20000230")
+  julian = daily("Standard", "08500101-08501231")
+  uneven = "v1/tas_3hr_Real_hist_r1_gn_200001010000-200012312359.nc"
+  undeclared = daily("Other", "20000101-20001231")
+  expect report([backward, impossible, julian, uneven, undeclared, "a\u{1b}b"]) == [
+    "bad name: a\u{fffd}b isn't a CMIP6 file name",
+    "undeclared: Other has no declared calendar, so its 1 file is left out",
+    "left out: {uneven}: its times aren't a whole number of steps apart",
+    "left out: {impossible}: 2000-02-30 isn't in the real calendar",
+    "left out: {backward}: it ends before it starts",
+    "left out: {julian}: its model's calendar is Julian before 1582-10-15",
+  ]
+}
+
+expect report([]) == ["empty: no file with time steps is listed"]
