@@ -1,17 +1,19 @@
 // Finds and words what's wrong with an archive.
 import printf
 import ./archive { Archive }
-import ./calendars { Kind }
+import ./calendars { Calendars, Kind }
 import ./coverage { Overlap, Piece }
 import ./declarations { gregorian_start }
 import ./names { no_revision }
 import ./series { Reason, Series }
+import ./signs
 import ./spans { Span }
 
 pub table Topic | label: Str | is_problem: Bool = true {
   empty         | "empty"
   bad_name      | "bad name"
   undeclared    | "undeclared"
+  suspect       | "suspect"
   left_out      | "left out"
   gap           | "gap"
   overlap       | "overlap"
@@ -23,8 +25,8 @@ pub data Finding { topic: Topic, detail: Text }
 pub fn Finding.line(self) -> Text { "{@topic.label}: {printf.replace_control_chars(@detail)}" }
 
 // Returns everything that `check` reports.
-pub fn check(archive: Archive) -> List<Finding> {
-  var found = doubts(archive)
+pub fn check(archive: Archive, calendars: Calendars) -> List<Finding> {
+  var found = doubts(archive, calendars)
   for one in archive.all_series {
     extent = one.extent() else continue
     pieces = coverage.choose(one.offers(), extent)
@@ -36,7 +38,7 @@ pub fn check(archive: Archive) -> List<Finding> {
 
 // Returns what could make an answer wrong for any period. A file that isn't used might have been
 // the newest revision.
-pub fn doubts(archive: Archive) -> List<Finding> {
+pub fn doubts(archive: Archive, calendars: Calendars) -> List<Finding> {
   var found = List<Finding>()
   if archive.all_series.is_empty() and archive.undeclared.is_empty() {
     found.push(Finding { topic: :empty, detail: "no file with time steps is listed" })
@@ -52,6 +54,10 @@ pub fn doubts(archive: Archive) -> List<Finding> {
     found.push(Finding { topic: :undeclared, detail })
   }
 
+  for of_one_model in archive.all_series.chunks_by(one => one.id.run.model[..]) {
+    if suspicion(of_one_model, calendars) is some(finding) { found.push(finding) }
+  }
+
   for one in archive.all_series {
     for file in one.left_out {
       detail = "{file.listed.path}: {explain(file.reason, one.calendar.kind)}"
@@ -60,6 +66,16 @@ pub fn doubts(archive: Archive) -> List<Finding> {
   }
 
   found
+}
+
+fn suspicion(of_one_model: [Series], calendars: Calendars) -> Finding? {
+  (model, declared) = (of_one_model[0].id.run.model[..], of_one_model[0].calendar.kind)
+  votes = signs.rivals(of_one_model, declared, calendars)
+  if votes.is_empty() { return none }
+
+  rivals = votes.map(vote => "{vote.rival.title} ({vote.better} for, {vote.worse} against)")
+  detail = "{model} is declared {declared.title}, but its files point to {rivals.join(" or ")}"
+  Finding { topic: :suspect, detail }
 }
 
 fn explain(reason: Reason, kind: Kind) -> Text {

@@ -1,7 +1,9 @@
 import ./samples { daily, with_archive }
 
 fn report(paths: [Text]) -> List<Text> {
-  with_archive(paths, (archive, _) => check(archive).map(finding => finding.line()))
+  with_archive(paths, (archive, calendars) => {
+    check(archive, calendars).map(finding => finding.line())
+  })
 }
 
 test "December 31 is a gap only in a calendar that has it" {
@@ -48,6 +50,22 @@ test "each file that isn't used is reported" {
     "left out: {impossible}: 2000-02-30 isn't in the real calendar",
     "left out: {backward}: it ends before it starts",
     "left out: {julian}: its model's calendar is Julian before 1582-10-15",
+  ]
+}
+
+test "each model is weighed by its own files, across its series" {
+  paths = [
+    daily("Day360", "20000101-20001231"),
+    daily("NoLeap", "20000101-20001231"),
+    daily("Real", "20000101-20001230"),
+    "v1/pr_3hr_Real_ssp585_r2_gn_205001010130-205012302230.nc",
+    "v1/pr_Amon_Real_hist_r1_gn_200001-200012.nc",
+  ]
+
+  expect report(paths).filter(line => line.starts_with("suspect")) == [
+    "suspect: Day360 is declared 360_day, but its files point to real (1 for, 0 against) or "
+      + "noleap (1 for, 0 against)",
+    "suspect: Real is declared real, but its files point to 360_day (2 for, 0 against)",
   ]
 }
 

@@ -16,7 +16,7 @@ data Options {
 }
 
 type Command =
-  | check(listings: Listings)  // report bad dates, gaps and overlaps
+  | check(listings: Listings)  // report bad dates, gaps, overlaps and doubtful calendars
 
 type Listings = List<cli.FileOrDash> where it.size > 0
 
@@ -42,8 +42,8 @@ fn read_listings(files: [cli.FileOrDash]) -> Listing {
 }
 
 // Returns whether all is well.
-fn print_check(archive: Archive) -> Bool {
-  found = findings.check(archive)
+fn print_check(archive: Archive, calendars: Calendars) -> Bool {
+  found = findings.check(archive, calendars)
   problems = found.count(finding => finding.topic.is_problem)
   files = archive.all_series.sum(one => one.files.size).with_noun("usable file", "usable files")
   io.with_stdout(add => {
@@ -58,7 +58,8 @@ fn run(options: Options) -> Bool {
   declared = read_declarations(options.calendars)
   calendars = Calendars.load()
   match options.command {
-    :check(listings) => print_check(Archive(read_listings(listings), declared, calendars))
+    :check(listings) =>
+      print_check(Archive(read_listings(listings), declared, calendars), calendars)
   } catch io.Error(e) {
     fail Failure.lost_output("the output is incomplete: {e.text()}")
   }
