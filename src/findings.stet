@@ -18,6 +18,7 @@ pub table Topic | label: Str | is_problem: Bool = true {
   gap           | "gap"
   overlap       | "overlap"
   replaced      | "replaced" | false
+  no_days       | "no days"  | false
 }
 
 pub data Finding { topic: Topic, detail: Text }
@@ -109,6 +110,11 @@ fn describe_overlap(one: Series, overlap: Overlap) -> Finding {
     detail = "{where_it_is}: {winner.path} is used, but isn't known to be newer than {loser.path}"
     Finding { topic: :overlap, detail }
   }
+}
+
+pub fn no_days(one: Series) -> Finding {
+  detail = "{one.id.text()}: none of the period is in the {one.calendar.kind.title} calendar"
+  Finding { topic: :no_days, detail }
 }
 
 fn place(one: Series, span: Span, offset: Int) -> Text {

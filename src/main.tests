@@ -52,3 +52,78 @@ test "input that can't be read ends the command with 2" with scenarios {
     }
   })
 }
+
+const header = "model,experiment,member,table,variable,grid,calendar,status,"
+  + "first_time,last_time,steps,first_index,last_index,file\n"
+
+test "pick reads around a newer revision, and counts by each model's calendar" with scenarios {
+  whole = daily("Day360", "19990101-20001230")
+  mended = daily("Day360", "20000229-20000230", "v2")
+  real = "a,b/v1/pr_3hr_Real_hist_r1_gn_200002010130-200003312230.nc"
+  with_tool(() => {
+    expect run_on("pick --from 2000-02 --to 2000-03", [real, mended, whole]) == CommandResult {
+      stdout: header + """
+        Day360,hist,r1,day,tas,gn,360_day,read,2000-02-01,2000-02-28,28,390,417,{whole}
+        Day360,hist,r1,day,tas,gn,360_day,read,2000-02-29,2000-02-30,2,0,1,{mended}
+        Day360,hist,r1,day,tas,gn,360_day,read,2000-03-01,2000-03-30,30,420,449,{whole}
+        Real,hist,r1,3hr,pr,gn,real,read,2000-02-01T01:30,2000-03-31T22:30,480,0,479,"{real}"
+
+        """,
+    }
+  })
+}
+
+test "one run's files don't fill another's period" with scenarios {
+  past = "tas_Amon_Real_hist_r1_gn_185001-201412.nc"
+  future = "tas_Amon_Real_ssp585_r1_gn_201501-210012.nc"
+  with_tool(() => {
+    expect run_on("pick --from 2014 --to 2015", [past, future]) == CommandResult {
+      exit_code: 1,
+      stdout: header + """
+        Real,hist,r1,Amon,tas,gn,real,read,2014-01,2014-12,12,1968,1979,{past}
+        Real,hist,r1,Amon,tas,gn,real,missing,2015-01,2015-12,12,,,
+        Real,ssp585,r1,Amon,tas,gn,real,missing,2014-01,2014-12,12,,,
+        Real,ssp585,r1,Amon,tas,gn,real,read,2015-01,2015-12,12,0,11,{future}
+
+        """,
+      stderr: "missing: steps of 2 of 2 series\n",
+    }
+  })
+}
+
+test "pick doesn't fall back on an older revision in silence" with scenarios {
+  older = daily("Real", "20000101-20000131")
+  broken = daily("Real", "20000101-20000231", "v2")
+  with_tool(() => {
+    expect run_on("pick --from 2000-01 --to 2000-01", [older, broken]) == CommandResult {
+      exit_code: 1,
+      stdout: "{header}Real,hist,r1,day,tas,gn,real,read,2000-01-01,2000-01-31,31,0,30,{older}\n",
+      stderr: "left out: {broken}: 2000-02-31 isn't in the real calendar\n",
+    }
+  })
+}
+
+test "pick warns of a doubtful calendar, and of a tie that's inside the period" with scenarios {
+  tied = [daily("Real", "20000101-20000229"), daily("Real", "20000201-20000331")]
+  with_tool(() => {
+    expect run_on("pick --from 2000-01 --to 2000-01", tied).exit_code == 0
+    inside = run_on("pick --from 2000-02 --to 2000-02", tied)
+    expect inside.exit_code == 1 and inside.stderr.starts_with("overlap: ")
+
+    doubtful = run_on("pick --from 2000-06 --to 2000-06", [daily("Real", "20000101-20001230")])
+    expect doubtful.exit_code == 1 and doubtful.stderr.starts_with("suspect: ")
+  })
+}
+
+test "a period may have no days in a model's calendar" with scenarios {
+  with_tool(() => {
+    paths = [daily("NoLeap", "20000101-20001231")]
+    expect run_on("pick --from 2000-02-29 --to 2000-02-30", paths) == CommandResult {
+      stdout: header,
+      stderr: "no days: NoLeap hist r1 day tas gn: none of the period is in the noleap calendar\n",
+    }
+
+    expect run_on("pick --from 2001 --to 2000", paths)
+      == CommandResult { exit_code: 2, stderr: "modelcal: --from is after --to\n" }
+  })
+}
