@@ -56,10 +56,11 @@ fn read_listings(files: [cli.FileOrDash]) -> Listing {
 fn print_check(archive: Archive, calendars: Calendars) -> Bool {
   found = findings.check(archive, calendars)
   problems = found.count(finding => finding.topic.is_problem)
+  series_count = archive.all_series.size.with_noun("series", "series")
   files = archive.all_series.sum(one => one.files.size).with_noun("usable file", "usable files")
   io.with_stdout(add => {
     for finding in found { add("{finding.line()}\n") }
-    add("{archive.all_series.size} series, {files}, {problems.with_noun("problem", "problems")}\n")
+    add("{series_count}, {files}, {problems.with_noun("problem", "problems")}\n")
   })
 
   problems == 0
@@ -86,7 +87,8 @@ fn print_pick(archive: Archive, calendars: Calendars, period: Period) -> Bool {
 
   for warning in warnings { io.print_error(warning.line()) }
   if incomplete > 0 {
-    io.print_error("missing: steps of {incomplete} of {archive.all_series.size} series")
+    total = archive.all_series.size.with_commas()
+    io.print_error("missing: steps of {incomplete.with_commas()} of {total} series")
   }
 
   incomplete == 0 and not warnings.any(warning => warning.topic.is_problem)

@@ -1,0 +1,25 @@
+#!/bin/sh
+# Runs both commands of $PROGRAM on half a million files, as many short series and as one long one.
+set -eu
+
+printf 'model,calendar\nA,360_day\n' > calendars.csv
+
+# 2,500 series, each with a file for each of 100 years, in two revisions.
+awk 'BEGIN {
+  for (year = 1900; year < 2000; year++) for (n = 0; n < 2500; n++) for (revision = 1; revision <= 2; revision++)
+    printf "CMIP6/CMIP/Institute/A/historical/r%di1p1f1/day/tas/gn/v2019010%d/tas_day_A_historical_r%di1p1f1_gn_%d0101-%d1230.nc\n", n, revision, n, year, year
+}' > wide
+"$PROGRAM" check -c calendars.csv wide > out
+test "$(tail -n 1 out)" = '2,500 series, 500,000 usable files, 0 problems'
+test "$(grep -c '^replaced' out)" = 250000
+"$PROGRAM" pick -c calendars.csv --from 1900 --to 1999 wide > out
+test "$(grep -c ',360,0,359,.*/v20190102/' out)" = 250000
+
+# One series, with a file for each day of 1,400 years, in an order that isn't that of time.
+awk 'BEGIN {
+  for (day = 1; day <= 30; day++) for (month = 1; month <= 12; month++) for (year = 1; year <= 1400; year++)
+    printf "v1/tas_day_A_piControl_r1_gn_%04d%02d%02d-%04d%02d%02d.nc\n", year, month, day, year, month, day
+}' > long
+test "$("$PROGRAM" check -c calendars.csv long)" = '1 series, 504,000 usable files, 0 problems'
+"$PROGRAM" pick -c calendars.csv --from 0001 --to 1400 long > out
+test "$(grep -c ',read,' out)" = 504000
