@@ -73,6 +73,12 @@ pub fn Calendar.date_of(self, day_number: Int) -> Date {
 // Returns the days from `first` through `last`. Neither has to exist in this calendar, so
 // December 31 can end a period whose last day here is December 30.
 pub fn Calendar.days_between(self, first: Date, last: Date) -> Span {
+  claim every date: Date {
+    if @has(date) {
+      result.has(@day_number(date)) == (first <= date and date <= last)
+    }
+  }
+
   start = @month_starts[first.month_number()] + min(first.day - 1, @month_length(first))
   end = @month_starts[last.month_number()] + min(last.day, @month_length(last))
   Span { start, end: max(start, end) }
@@ -84,6 +90,15 @@ pub type Calendars { real: Calendar, no_leap: Calendar, day_360: Calendar }
 const no_leap_year: [MonthLength; 12] = [31, 28, 31, 30, 31, 30, 31, 31, 30, 31, 30, 31]
 
 pub fn Calendars.load() -> Calendars {
+  claim every date: Date { result.day_360.has(date) == (date.day <= 30) }
+  claim every date: Date {
+    result.no_leap.month_length(date) == match date.month {
+      2 => 28
+      4 | 6 | 9 | 11 => 30
+      else => 31
+    }
+  }
+
   Calendars {
     real: Calendar(:real, RealCalendar.month_lengths(last_year)),
     no_leap: Calendar(:no_leap, List.filled_by(month_count, month => no_leap_year[month % 12])),

@@ -33,7 +33,7 @@ pub spec fn divides(pieces: [Piece], period: Span) -> Bool {
 // Returns the period's pieces in order. Between offers of one revision, the earlier in the list
 // wins.
 pub fn choose(offers: [Offer], period: Span) -> List<Piece> {
-  require every i in 1..offers.size { offers[i - 1].span.start <= offers[i].span.start }
+  proved require every i in 1..offers.size { offers[i - 1].span.start <= offers[i].span.start }
   claim divides(result, period)
   claim every chosen in result { is_well_chosen(chosen, offers) }
 

@@ -30,7 +30,7 @@ pub fn check(archive: Archive, calendars: Calendars) -> List<Finding> {
   var found = doubts(archive, calendars)
   for one in archive.all_series {
     extent = one.extent() else continue
-    pieces = coverage.choose(one.offers(), extent)
+    pieces = one.cover(extent)
     found += gaps(one, pieces) + overlaps(one, pieces)
   }
 

@@ -31,7 +31,7 @@ pub data Pick { rows: List<Row>, warnings: List<Finding> }
 
 pub fn Pick.new(one: Series, period: Period) -> Pick {
   wanted = one.axis().steps_between(period.first, period.last)
-  pieces = coverage.choose(one.offers(), wanted)
+  pieces = one.cover(wanted)
 
   var warnings = findings.overlaps(one, pieces).filter(finding => finding.topic.is_problem)
   if wanted.count() == 0 { warnings.push(findings.no_days(one)) }

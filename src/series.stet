@@ -1,6 +1,6 @@
 // The files of one variable in one model run, with their dates judged by one calendar.
 import ./calendars { Calendar, Calendars }
-import ./coverage { Offer }
+import ./coverage { Offer, Piece }
 import ./declarations { Declaration, gregorian_start }
 import ./names { ListedFile, SeriesId }
 import ./spans { Span }
@@ -25,6 +25,15 @@ pub type Series {
   claim every file in @files {
     @calendar.has(file.listed.first.date) and @calendar.has(file.listed.last.date)
   }
+
+  // A date is called impossible only if the series' calendar lacks it.
+  claim every file in @left_out {
+    if file.reason is :bad_dates(:no_such_date(date)) {
+      not @calendar.has(date) and (date == file.listed.first.date or date == file.listed.last.date)
+    }
+  }
+
+  claim every i in 1..@files.size { @files[i - 1].span.start <= @files[i].span.start }
 
 pub fn Series.new(
   take id: SeriesId,
@@ -72,4 +81,23 @@ pub fn Series.offers(self) -> List<Offer> {
 // Returns the steps from the first that any file has to the last.
 pub fn Series.extent(self) -> Span? {
   Span { start: (try @files.first()).span.start, end: try @files.map(file => file.span.end).max() }
+}
+
+// Returns the period's pieces in order. Their sources are indexes into `files`.
+pub fn Series.cover(self, period: Span) -> List<Piece> {
+  claim coverage.divides(result, period)
+
+  // Nobody is sent to a file for a step that it lacks.
+  claim every piece in result, step in piece.span.start..piece.span.end {
+    if piece.source is some(source) { source < @files.size and @files[source].span.has(step) }
+  }
+
+  // Nobody is given an old revision of a step, or told that it's missing, when a file has better.
+  claim every piece in result, step in piece.span.start..piece.span.end, file in @files {
+    if file.span.has(step) {
+      piece.source is some(source) and @files[source].listed.revision >= file.listed.revision
+    }
+  }
+
+  coverage.choose(@offers(), period)
 }
