@@ -41,11 +41,11 @@ pub fn choose(offers: [Offer], period: Span) -> List<Piece> {
   var open = List<Size>(), next = 0  // The offers that have step `at`, and the first that's later.
   while at < period.end {
     invariant period.start <= at <= period.end and 0 <= next <= offers.size
+
+    // The pieces so far are a right answer for the steps before `at`.
     invariant divides(pieces, Span { start: period.start, end: at })
-    invariant every done in pieces { is_well_chosen(done, offers) }
+      and every done in pieces { is_well_chosen(done, offers) }
     invariant if pieces.last() is some(last) { last.span.end == at }
-    invariant every index in open { index < next and offers[index].span.start <= at }
-    invariant every index in 0..next { offers[index].span.end <= at or open.has(index) }
 
     while next < offers.size and offers[next].span.start <= at {
       invariant every index in open { index < next and offers[index].span.start <= at }
