@@ -33,3 +33,26 @@ expect_text err 'no such file or folder'
 
 expect_exit 0 "$PROGRAM" --help
 expect_text out usage
+
+# Lost output is never taken for an answer, whether or not the listing has a problem.
+onto_full_disk() { "$@" > /dev/full; }
+with_output_closed() { "$@" >&-; }
+
+head -n 2 listing > sound
+for lose_output in onto_full_disk with_output_closed; do
+  for input in sound listing; do
+    for command in check 'pick --from 2000-01 --to 2000-02'; do
+      expect_exit 3 $lose_output "$PROGRAM" $command --calendars calendars.csv $input
+      expect_text err 'modelcal: the output is incomplete'
+    done
+  done
+done
+
+# A reader that stops early ends the command as it would any other. The rows outgrow a pipe's buffer.
+awk 'BEGIN { for (n = 0; n < 20000; n++) print "v1/tas_Amon_A_historical_r" n "_gn_200001-200012.nc" }' > many
+exit_code_before_head() {
+  { env "$1" "$PROGRAM" pick --from 2000 --to 2000 --calendars calendars.csv many 2> err || echo $? >&3; } | head -n 1 > out
+} 3>&1
+
+test "$(exit_code_before_head --default-signal=PIPE)" = 141
+test "$(exit_code_before_head --ignore-signal=PIPE)" = 3

@@ -1,0 +1,22 @@
+#!/usr/bin/env python3
+"""Runs each example in README.md with the built program, $PROGRAM, and compares all that it prints."""
+import pathlib
+import re
+import subprocess
+
+PROJECT = pathlib.Path(__file__).resolve().parent.parent
+
+# An example is an indented command after "$ ", and the indented lines below it.
+examples = re.findall(r"^    \$ (.*)\n((?:    (?!\$ ).*\n)*)", (PROJECT / "README.md").read_text(), re.MULTILINE)
+
+exit_codes = []
+for command, shown in examples:
+    done = subprocess.run(
+        command.replace("out/modelcal", '"$PROGRAM"'), shell=True, cwd=PROJECT, capture_output=True, text=True
+    )
+    expected = re.sub(r"^    ", "", shown, flags=re.MULTILINE)
+    assert (done.stdout, done.stderr) == (expected, ""), f"{command}\n{done.stdout}{done.stderr}"
+    exit_codes.append(done.returncode)
+
+# The check has problems to show, and the pick has none.
+assert exit_codes == [1, 0], exit_codes
