@@ -1,117 +1,300 @@
 #!/usr/bin/env python3
 """Compares the built program, $PROGRAM, with a slow model on random archives.
 
-The model writes out every time step of every file, and then looks each wanted step up.
+The model writes out every time step of every file, and then looks each wanted step up. It gives all
+that both commands print, and their exit codes. It has its own calendars, and doesn't ask Python's.
 """
+import collections
 import csv
-import datetime
+import functools
 import io
 import itertools
 import os
 import random
 import subprocess
 
-YEARS = range(1899, 1905)  # 1900 isn't a leap year, and 1904 is.
-CALENDARS = {"A": "standard", "B": "noleap", "C": "360_day"}
-HOURS = {"6hrLev": 6, "3hr": 3, "E1hr": 1}
-TABLES = ["Oyr", "Amon", "day", *HOURS]
+# Each has a leap rule to get wrong, the end of the Julian calendar, or an end of the range of years.
+ERAS = [range(1899, 1905), range(1999, 2002), range(1582, 1584), range(0, 2), range(9998, 10000)]
+DECLARED = {"A": "standard", "A-2": "proleptic_gregorian", "B": "noleap", "C": "360_day"}
+CALENDAR_OF = {"A": "real", "A-2": "real", "B": "noleap", "C": "360_day"}
+CALENDARS = ["real", "noleap", "360_day"]
+MINUTES = {"6hrLev": 360, "3hr": 180, "E1hr": 60}
+TABLES = ["Oyr", "Amon", "day", *MINUTES]
+REVISIONS = {"v0/": 0, "v8/": 8, "v9/": 9, "v10/": 10, "mirror/v10/": 10, "": None, "v11/latest/": None}
+
+BAD_NAMES = {
+    "README": "isn't a CMIP6 file name",
+    "v9/tas_day_B_hist_r1_gn.nc": "has no dates",
+    "v9/tas_day_B_hist_r1_gn_190001-190012.nc": "has dates that aren't written as its table's are",
+    "v9/tas_Amon_B_hist_r1_gn_190001-190013.nc": "has a month, a day or a time that's out of range",
+    "v9/tas_Odec_B_hist_r1_gn_1900-1910.nc": "has a table whose time step isn't known",
+}
+SKIPPED = ["", "# a comment", "v9/orog_fx_B_hist_r1_gn.nc", "v9/tas_Amon_B_hist_r1_gn_190001-190012-clim.nc"]
+
+Series = collections.namedtuple("Series", "model experiment member table variable grid")
+
+# A step is its date, as much of it as the table writes, and the minute of the day at which it starts.
+# A file's two stamps are `offsets` minutes into its first and last steps.
+File = collections.namedtuple("File", "path revision first last offsets")
 
 
-def days_in(calendar):
+def month_length(calendar, year, month):
     if calendar == "360_day":
-        return [f"{y}-{m:02}-{d:02}" for y in YEARS for m in range(1, 13) for d in range(1, 31)]
-    every_day = (datetime.date(YEARS[0], 1, 1) + datetime.timedelta(n) for n in range(366 * len(YEARS)))
-    days = [day.isoformat() for day in every_day if day.year in YEARS]
-    return [day for day in days if calendar == "standard" or not day.endswith("02-29")]
+        return 30
+    if month == 2:
+        return 29 if calendar == "real" and year % 4 == 0 and (year % 100 != 0 or year % 400 == 0) else 28
+    return 30 if month in (4, 6, 9, 11) else 31
 
 
-DAYS = {model: days_in(calendar) for model, calendar in CALENDARS.items()}
+def days_left_in_month(calendar, date):
+    """This is negative for a date that the calendar doesn't have."""
+    year, month, day = map(int, date.split("-"))
+    return month_length(calendar, year, month) - day
 
 
-def times_on(days, table):
-    if table in HOURS:
-        return [f"{day}T{hour:02}:00" for day in days for hour in range(0, 24, HOURS[table])]
-    width = {"Oyr": 4, "Amon": 7, "day": 10}[table]
-    return sorted({day[:width] for day in days})
+@functools.cache
+def days_in(calendar, era):
+    months = itertools.product(era, range(1, 13))
+    return [f"{y:04}-{m:02}-{d:02}" for y, m in months for d in range(1, month_length(calendar, y, m) + 1)]
+
+
+def steps_on(days, table):
+    dates = sorted({day[:{"Oyr": 4, "Amon": 7}.get(table, 10)] for day in days})
+    return [(date, minute) for date in dates for minute in range(0, 24 * 60, MINUTES.get(table, 24 * 60))]
+
+
+@functools.cache
+def all_steps(calendar, era, table):
+    return steps_on(days_in(calendar, era), table)
+
+
+def label(table, step, offset):
+    date, minute = step
+    return f"{date}T{(minute + offset) // 60:02}:{(minute + offset) % 60:02}" if table in MINUTES else date
+
+
+def counted(count, one, many):
+    return f"{count:,} {one if count == 1 else many}"
+
+
+def has_days(series):
+    return series.table not in ("Oyr", "Amon")
+
+
+def fault_of(series, file):
+    """Returns why the file is left out, or None if it's usable."""
+    calendar = CALENDAR_OF[series.model]
+    if has_days(series):
+        if DECLARED[series.model] == "standard" and file.first[0] < "1582-10-15":
+            return "its model's calendar is Julian before 1582-10-15"
+        for date, _ in (file.first, file.last):
+            if days_left_in_month(calendar, date) < 0:
+                return f"{date} isn't in the {calendar} calendar"
+    if file.offsets[0] != file.offsets[1]:
+        return "its times aren't a whole number of steps apart"
+    return "it ends before it starts" if file.last < file.first else None
+
+
+def suspicion(model, files):
+    def fit(file, calendar):
+        first, last = (days_left_in_month(calendar, date) for date, _ in (file.first, file.last))
+        return 0 if min(first, last) < 0 else 2 if last == 0 else 1
+
+    def prefer(one, other):
+        return sum(fit(file, one) > fit(file, other) for file in files)
+
+    def beats(one, other):
+        return prefer(one, other) > prefer(other, one)
+
+    declared = CALENDAR_OF[model]
+    winners = [calendar for calendar in CALENDARS if beats(calendar, declared)]
+    rivals = " or ".join(
+        f"{rival} ({prefer(rival, declared)} for, {prefer(declared, rival)} against)"
+        for rival in winners
+        if not any(beats(other, rival) for other in winners)
+    )
+    return [f"suspect: {model} is declared {declared}, but its files point to {rivals}"] if winners else []
+
+
+class Archive:
+    def __init__(self, era, files_of, bad_names):
+        self.era, self.files_of, self.bad_names = era, files_of, bad_names
+        self.declared = {series: files for series, files in sorted(files_of.items()) if series.model in DECLARED}
+        self.usable = {
+            series: [file for file in files if not fault_of(series, file)] for series, files in self.declared.items()
+        }
+
+    def doubts(self):
+        lines = [] if self.files_of else ["empty: no file with time steps is listed"]
+        lines += [f"bad name: {name} {BAD_NAMES[name]}" for name in sorted(self.bad_names)]
+        for model in sorted({series.model for series in self.files_of} - set(DECLARED)):
+            count = sum(len(files) for series, files in self.files_of.items() if series.model == model)
+            files = counted(count, "file is", "files are")
+            lines.append(f"undeclared: {model} has no declared calendar, so its {files} left out")
+        for model in sorted(DECLARED):
+            own = [files for series, files in self.declared.items() if series.model == model and has_days(series)]
+            lines += suspicion(model, sum(own, []))
+        for series, files in self.declared.items():
+            faults = sorted((file.path, fault_of(series, file)) for file in files)
+            lines += [f"left out: {path}: {fault}" for path, fault in faults if fault]
+        return lines
+
+    def steps_from(self, series, first, last):
+        return [step for step in all_steps(CALENDAR_OF[series.model], self.era, series.table) if first <= step <= last]
+
+    def cover(self, series, wanted):
+        """Returns the runs of steps, each as (file, steps, indexes), and the lines about overlaps."""
+        index_in = {
+            file: {step: index for index, step in enumerate(self.steps_from(series, file.first, file.last))}
+            for file in self.usable[series]
+        }
+        files = sorted(index_in, key=lambda file: (file.first, -len(index_in[file]), file.path))
+        source = {}
+        for file in sorted(files, key=lambda file: 1 if file.revision is None else -file.revision):
+            for step in index_in[file]:
+                source.setdefault(step, file)
+
+        def runs_of(steps):
+            return [(file, list(run)) for file, run in itertools.groupby(steps, key=source.get)]
+
+        overlaps = []
+        for loser in files:
+            for winner, run in runs_of(step for step in wanted if step in index_in[loser]):
+                if winner == loser:
+                    continue
+                where = f"{place(series, run, winner.offsets[0])}: {winner.path}"
+                if loser.revision is not None and loser.revision != winner.revision:
+                    overlaps.append((run[0], f"replaced: {where} replaces {loser.path}"))
+                else:
+                    overlaps.append((run[0], f"overlap: {where} is used, but isn't known to be newer than {loser.path}"))
+
+        runs = [(file, run, file and [index_in[file][step] for step in run]) for file, run in runs_of(wanted)]
+        return runs, [line for _, line in sorted(overlaps, key=lambda overlap: overlap[0])]
+
+
+def place(series, run, offset):
+    first, last = (label(series.table, step, offset) for step in (run[0], run[-1]))
+    return f"{' '.join(series)}, {first} to {last} ({counted(len(run), 'step', 'steps')})"
+
+
+def expected_check(archive):
+    lines = archive.doubts()
+    for series, files in archive.usable.items():
+        if files:
+            extent = archive.steps_from(series, min(file.first for file in files), max(file.last for file in files))
+            runs, overlaps = archive.cover(series, extent)
+            lines += [f"gap: {place(series, run, 0)}" for file, run, _ in runs if not file] + overlaps
+
+    problems = sum(not line.startswith("replaced") for line in lines)
+    usable = counted(sum(map(len, archive.usable.values())), "usable file", "usable files")
+    lines.append(f"{len(archive.usable)} series, {usable}, {counted(problems, 'problem', 'problems')}")
+    return int(problems > 0), lines, []
+
+
+def expected_pick(archive, first, last):
+    rows = [[*Series._fields, *"calendar status first_time last_time steps first_index last_index file".split()]]
+    warnings, incomplete = archive.doubts(), 0
+    for series in archive.usable:
+        calendar = CALENDAR_OF[series.model]
+        days = [day for day in days_in(calendar, archive.era) if first <= day and day[:len(last)] <= last]
+        runs, overlaps = archive.cover(series, steps_on(days, series.table))
+        for file, run, indexes in runs:
+            times = [label(series.table, step, file.offsets[0] if file else 0) for step in (run[0], run[-1])]
+            source = [indexes[0], indexes[-1], file.path] if file else ["", "", ""]
+            rows.append([*series, calendar, "read" if file else "missing", *times, len(run), *source])
+
+        incomplete += any(not file for file, _, _ in runs)
+        warnings += [line for line in overlaps if line.startswith("overlap")]
+        if not days:
+            warnings.append(f"no days: {' '.join(series)}: none of the period is in the {calendar} calendar")
+
+    if incomplete:
+        warnings.append(f"missing: steps of {incomplete} of {len(archive.usable)} series")
+    table = io.StringIO()
+    csv.writer(table).writerows(rows)
+    return int(any(not line.startswith("no days") for line in warnings)), table.getvalue().splitlines(), warnings
+
+
+def random_files(rng, era, series, is_sound):
+    """A sound series is one file for the whole era, and parts of it in newer revisions."""
+    calendar = CALENDAR_OF.get(series.model, "real")
+    if not is_sound and rng.random() < 0.25:
+        calendar = rng.choice(CALENDARS)  # The declaration may be wrong.
+    axis = all_steps(calendar, era, series.table)
+    month_starts = [at for at in range(1, len(axis)) if axis[at][0][:7] != axis[at - 1][0][:7]]
+
+    # There are few cuts, so that files often touch or tie.
+    cuts = [rng.choice(month_starts) if rng.random() < 0.5 else rng.randrange(len(axis)) for _ in range(4)]
+    length = MINUTES.get(series.table, 1)
+    folders = ["v8/", "v9/", "v10/"] if is_sound else rng.choices(list(REVISIONS), k=6)
+    files = set()
+    for folder in folders[:rng.randint(1, len(folders))]:
+        first, last = sorted(axis[max(rng.choice(cuts) - rng.randint(0, 1), 0)] for _ in range(2))
+        offsets = (rng.choice([0, length // 2, length - 1]),) * 2
+        if is_sound and folder == "v8/":
+            first, last = axis[0], axis[-1]
+        if not is_sound and rng.random() < 0.05:
+            first, last = last, first
+        if not is_sound and rng.random() < 0.05:
+            offsets = (offsets[0], rng.randrange(length))
+
+        stamps = (label(series.table, step, offset) for step, offset in zip((first, last), offsets))
+        dates = "-".join("".join(filter(str.isdigit, stamp)) for stamp in stamps)
+        name = "{variable}_{table}_{model}_{experiment}_{member}_{grid}".format(**series._asdict())
+        files.add(File(f"{folder}{name}_{dates}.nc", REVISIONS[folder], first, last, offsets))
+    return sorted(files, key=lambda file: file.path)
 
 
 def random_archive(rng):
-    """Returns each series' files, as {path: (revision, times)}."""
-    archive = {}
-    for model, experiment, member, table in itertools.product(CALENDARS, ["hist", "ssp"], ["r1", "r2"], TABLES):
-        if rng.random() < 0.7:
-            continue
-        axis = times_on(DAYS[model], table)
-        cuts = [rng.randrange(len(axis)) for _ in range(4)]  # Few, so that files often touch or tie.
-        files = archive[model, experiment, member, table] = {}
-        for _ in range(rng.randint(1, 6)):
-            first, last = sorted(max(rng.choice(cuts) - rng.randint(0, 1), 0) for _ in range(2))
-            times, revision = axis[first:last + 1], rng.choice([8, 9, 10])
-            dates = "-".join("".join(filter(str.isdigit, time)) for time in (times[0], times[-1]))
-            files[f"v{revision}/tas_{table}_{model}_{experiment}_{member}_gn_{dates}.nc"] = (revision, times)
-    return archive
+    era, is_sound = rng.choice(ERAS), rng.random() < 0.3
+    models = list(DECLARED) if is_sound else [*DECLARED, *DECLARED, "Other", "a"]
+    parts = [models, ["hist", "ssp"], ["r1", "r2"], TABLES, ["tas", "pr"], ["gn", "gr"]]
+
+    # Each series is like the one before in most parts of its name, so that a wrong join would show.
+    files_of, name = {}, [rng.choice(choices) for choices in parts]
+    for _ in range(rng.choice([0, 1, 2, 4, 8, 24])):
+        name = [rng.choice(choices) if rng.random() < 0.3 else part for part, choices in zip(name, parts)]
+        files_of[Series(*name)] = random_files(rng, era, Series(*name), is_sound)
+    return Archive(era, files_of, [name for name in BAD_NAMES if not is_sound and rng.random() < 0.1])
 
 
-def expected_rows(files, wanted):
-    def preference(path):
-        revision, times = files[path]
-        return (-revision, times[0], -len(times), path)
-
-    source = {}
-    for path in sorted(files, key=preference):
-        for index, time in enumerate(files[path][1]):
-            source.setdefault(time, (path, str(index)))
-
-    steps = [(time, *source.get(time, ("", ""))) for time in wanted]
-    for path, group in itertools.groupby(steps, key=lambda step: step[1]):
-        run = list(group)
-        yield ["read" if path else "missing", run[0][0], run[-1][0], str(len(run)), run[0][2], run[-1][2], path]
+def random_period(rng, era):
+    """The ends are near those of months, and some periods have no days in some calendars."""
+    days = days_in("real", era) + days_in("360_day", era)
+    if rng.random() < 0.1:
+        return (rng.choice([day for day in days if day[5:] in ("02-29", "02-30", "12-31")]),) * 2
+    ends = [day for day in days if day[8:] in ("01", "15", "28", "29", "30", "31")]
+    return [date[:rng.choice([4, 7, 10])] for date in sorted(rng.sample(ends, 2))]
 
 
-def run_program(arguments, paths):
+def compare(arguments, listing, expected):
+    """Returns what kinds of thing the run showed."""
     command = [os.environ["PROGRAM"], *arguments, "--calendars", "calendars.csv", "-"]
-    return subprocess.run(command, input="\n".join(paths), capture_output=True, text=True)
-
-
-def compare_pick(archive, paths, rng):
-    dates = [day for day in DAYS["A"] + DAYS["C"] if day[8:] in ("01", "15", "28", "29", "30", "31")]
-    first, last = (date[:rng.choice([4, 7, 10])] for date in sorted(rng.sample(dates, 2)))
-    expected = []
-    for series, files in sorted(archive.items()):
-        days = [day for day in DAYS[series[0]] if first <= day and day[:len(last)] <= last]
-        expected += [[*series, *row] for row in expected_rows(files, times_on(days, series[3]))]
-
-    done = run_program(["pick", "--from", first, "--to", last], paths)
-    rows = [row[:4] + row[7:] for row in csv.reader(io.StringIO(done.stdout))][1:]
-    assert rows == expected, (first, last, done.stderr, [row for row in rows if row not in expected])
-    if any(row[4] == "missing" for row in rows):
-        assert done.returncode == 1
-
-
-def compare_gaps(archive, paths):
-    expected = []
-    for series, files in sorted(archive.items()):
-        first = min(times[0] for _, times in files.values())
-        last = max(times[-1] for _, times in files.values())
-        extent = [time for time in times_on(DAYS[series[0]], series[3]) if first <= time <= last]
-        for status, start, end, count, *_ in expected_rows(files, extent):
-            if status == "missing":
-                noun = "step" if count == "1" else "steps"
-                expected.append(f"gap: {' '.join(series)} tas gn, {start} to {end} ({int(count):,} {noun})")
-
-    lines = run_program(["check"], paths).stdout.splitlines()
-    gaps = [line for line in lines if line.startswith("gap")]
-    assert gaps == expected, set(gaps) ^ set(expected)
+    done = subprocess.run(command, input="\n".join(listing), capture_output=True, text=True)
+    exit_code, out, err = expected
+    for got, wanted in ((done.stdout.splitlines(), out), (done.stderr.splitlines(), err)):
+        assert got == wanted, (arguments, next(pair for pair in itertools.zip_longest(got, wanted) if pair[0] != pair[1]))
+    assert done.returncode == exit_code, (arguments, done.returncode)
+    return {f"{arguments[0]} {shown}" for shown in [exit_code, *(line.split(":")[0] for line in out + err)]}
 
 
 with open("calendars.csv", "w") as declarations:
-    declarations.write("model,calendar\n" + "".join(f"{model},{name}\n" for model, name in CALENDARS.items()))
+    declarations.write("model,calendar\n" + "".join(f"{model},{name}\n" for model, name in DECLARED.items()))
 
-for seed in range(20):
+reached = collections.Counter()
+for seed in range(100):
     print("seed", seed)
     rng = random.Random(seed)
     archive = random_archive(rng)
-    paths = [path for files in archive.values() for path in files]
-    rng.shuffle(paths)
-    compare_pick(archive, paths, rng)
-    compare_gaps(archive, paths)
+    listing = [file.path for files in archive.files_of.values() for file in files] + archive.bad_names + SKIPPED
+    listing += rng.sample(listing, 3)
+    rng.shuffle(listing)
+    first, last = random_period(rng, archive.era)
+    reached.update(compare(["check"], listing, expected_check(archive)))
+    reached.update(compare(["pick", "--from", first, "--to", last], listing, expected_pick(archive, first, last)))
+
+# A change to how archives are drawn mustn't stop any outcome from being compared.
+IN_BOTH = ["0", "1", "empty", "bad name", "undeclared", "suspect", "left out", "overlap"]
+for command, others in {"check": ["gap", "replaced"], "pick": ["missing", "no days"]}.items():
+    for shown in IN_BOTH + others:
+        assert reached[f"{command} {shown}"] >= 3, (command, shown)
