@@ -30,13 +30,44 @@ pub table Kind | title: Str {
   day_360      | "360_day"
 }
 
+// What each kind of calendar is, for claims. The code looks these up in a Calendar.
+pub spec fn Kind.month_length(self, year: Int, month: Int) -> Int {
+  is_leap_year = self == :real and year % 4 == 0 and (year % 100 != 0 or year % 400 == 0)
+  if self == :day_360 { return 30 }
+
+  match month {
+    2 => if is_leap_year { 29 } else { 28 }
+    4 | 6 | 9 | 11 => 30
+    else => 31
+  }
+}
+
+pub spec fn Kind.has(self, date: Date) -> Bool { date.day <= @month_length(date.year, date.month) }
+
+// How many days there are from January 1 of the year 0 to this date.
+pub spec fn Kind.days_before(self, date: Date) -> Int {
+  @days_in_first_months(date.year * 12 + date.month - 1) + date.day - 1
+}
+
+spec fn Kind.days_in_first_months(self, count: Int) -> Int {
+  if count <= 0 { return 0 }
+  @days_in_first_months(count - 1) + @month_length((count - 1) / 12, (count - 1) % 12 + 1)
+}
+
 // Days are numbered from January 1 of the year 0. `month_starts` ends with the day after the last.
 pub type Calendar { pub readonly kind: Kind, month_starts: List<Int> }
   claim @month_starts.size == month_count + 1 and @month_starts[0] == 0
   claim every i in 0..month_count { 28 <= @month_starts[i + 1] - @month_starts[i] <= 31 }
 
+  // A calendar has the months of its kind, wherever it was made.
+  claim every i in 0..=month_count { @month_starts[i] == @kind.days_in_first_months(i) }
+
 fn Calendar.new(kind: Kind, month_lengths: [MonthLength]) -> Calendar {
   require month_lengths.size == month_count
+  proved require every i, length in month_lengths {
+    length == kind.month_length(i / 12, i % 12 + 1)
+  }
+
   claim result.kind == kind
   claim every i in 0..month_count {
     result.month_starts[i + 1] - result.month_starts[i] == month_lengths[i]
@@ -49,13 +80,20 @@ fn Calendar.new(kind: Kind, month_lengths: [MonthLength]) -> Calendar {
 
 // Returns the number of days in the month that the date is in.
 pub fn Calendar.month_length(self, date: Date) -> MonthLength {
+  claim result == @kind.month_length(date.year, date.month)
+
   @month_starts[date.month_number() + 1] - @month_starts[date.month_number()]
 }
 
-pub fn Calendar.has(self, date: Date) -> Bool { date.day <= @month_length(date) }
+pub fn Calendar.has(self, date: Date) -> Bool {
+  claim result == @kind.has(date)
+
+  date.day <= @month_length(date)
+}
 
 pub fn Calendar.day_number(self, date: Date) -> Int {
   require @has(date)
+  claim result == @kind.days_before(date)
 
   @month_starts[date.month_number()] + date.day - 1
 }
@@ -90,15 +128,6 @@ pub type Calendars { real: Calendar, no_leap: Calendar, day_360: Calendar }
 const no_leap_year: [MonthLength; 12] = [31, 28, 31, 30, 31, 30, 31, 31, 30, 31, 30, 31]
 
 pub fn Calendars.load() -> Calendars {
-  claim every date: Date { result.day_360.has(date) == (date.day <= 30) }
-  claim every date: Date {
-    result.no_leap.month_length(date) == match date.month {
-      2 => 28
-      4 | 6 | 9 | 11 => 30
-      else => 31
-    }
-  }
-
   Calendars {
     real: Calendar(:real, RealCalendar.month_lengths(last_year)),
     no_leap: Calendar(:no_leap, List.filled_by(month_count, month => no_leap_year[month % 12])),
