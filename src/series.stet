@@ -1,5 +1,5 @@
 // The files of one variable in one model run, with their dates judged by one calendar.
-import ./calendars { Calendar, Calendars }
+import ./calendars { Calendar, Calendars, Date }
 import ./coverage { Offer, Piece }
 import ./declarations { Declaration, gregorian_start }
 import ./names { ListedFile, SeriesId }
@@ -26,6 +26,11 @@ pub type Series {
     @calendar.has(file.listed.first.date) and @calendar.has(file.listed.last.date)
   }
 
+  // A usable file has the steps from its first date through its last, and no others.
+  claim every file in @files {
+    axis_of(file.listed, @calendar).is_span_of(file.span, file.listed.first, file.listed.last)
+  }
+
   // A date is called impossible only if the series' calendar lacks it.
   claim every file in @left_out {
     if file.reason is :bad_dates(:no_such_date(date)) {
@@ -34,6 +39,31 @@ pub type Series {
   }
 
   claim every i in 1..@files.size { @files[i - 1].span.start <= @files[i].span.start }
+
+spec fn axis_of(listed: ListedFile, calendar: Calendar) -> Axis {
+  Axis { calendar, frequency: listed.series.frequency }
+}
+
+// The file's dates give a span of steps, and none of them is a Julian day.
+pub spec fn is_usable(listed: ListedFile, calendar: Calendar, declaration: Declaration) -> Bool {
+  has_julian_days = declaration.starts_julian
+    and listed.series.frequency is not :yearly | :monthly
+    and listed.first.date < Date { year: 1582, month: 10, day: 15 }
+
+  axis_of(listed, calendar).can_span(listed.first, listed.last) and not has_julian_days
+}
+
+// The series has each of these files, and no other. It uses all that can be used.
+pub spec fn Series.is_made_of(self, listing: [ListedFile], declaration: Declaration) -> Bool {
+  is_permutation(
+    @files.map(file => file.listed),
+    listing.filter(listed => is_usable(listed, @calendar, declaration)),
+  )
+    and is_permutation(
+      @left_out.map(file => file.listed),
+      listing.filter(listed => not is_usable(listed, @calendar, declaration)),
+    )
+}
 
 pub fn Series.new(
   take id: SeriesId,
@@ -44,6 +74,7 @@ pub fn Series.new(
   proved require every listed in listing { listed.series == id }
   claim result.id == old id and result.calendar.kind == declaration.kind
   claim result.files.size + result.left_out.size == old listing.size
+  claim result.is_made_of(old listing, declaration)
 
   calendar = calendars.of(declaration.kind)
   var files = List<File>(), left_out = List<LeftOut>()
@@ -62,6 +93,8 @@ pub fn Series.new(
 }
 
 fn judge(listed: ListedFile, calendar: Calendar, declaration: Declaration) -> Span {
+  claim succeeds == is_usable(listed, calendar, declaration)
+
   // Python's calendar would miscount Julian days, and every later index in the file with them.
   frequency = listed.series.frequency
   has_julian_dates = declaration.starts_julian and listed.first.date < gregorian_start

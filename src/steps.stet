@@ -9,6 +9,43 @@ const minutes_per_day = 24 * 60
 // three-hourly stamp of 01:30 is the same step as one of 00:00.
 pub data Axis { calendar: read Calendar, frequency: Frequency }
 
+// What a step is, for claims. These go by the calendar's kind, and use none of the code's tables.
+pub spec fn Axis.has(self, stamp: Stamp) -> Bool { @calendar.kind.has(stamp.date) }
+
+pub spec fn Axis.steps_before(self, stamp: Stamp) -> Int {
+  (days, hours) = (@calendar.kind.days_before(stamp.date), stamp.minute / 60)
+  match @frequency {
+    :yearly => stamp.date.year
+    :monthly => stamp.date.year * 12 + stamp.date.month - 1
+    :daily => days
+    :six_hourly => days * 4 + hours / 6
+    :three_hourly => days * 8 + hours / 3
+    :hourly => days * 24 + hours
+  }
+}
+
+pub spec fn Axis.minutes_into_step(self, stamp: Stamp) -> Int {
+  match @frequency {
+    :yearly | :monthly => 0
+    :daily => stamp.minute
+    :six_hourly => stamp.minute % 360
+    :three_hourly => stamp.minute % 180
+    :hourly => stamp.minute % 60
+  }
+}
+
+// Both stamps exist, and the last is a whole number of steps after the first, or the same step.
+pub spec fn Axis.can_span(self, first: Stamp, last: Stamp) -> Bool {
+  @has(first)
+    and @has(last)
+    and @minutes_into_step(first) == @minutes_into_step(last)
+    and @steps_before(first) <= @steps_before(last)
+}
+
+pub spec fn Axis.is_span_of(self, span: Span, first: Stamp, last: Stamp) -> Bool {
+  span.start == @steps_before(first) and span.end == @steps_before(last) + 1
+}
+
 type StepLength = year | month | minutes(Int)
 
 table step_length(frequency: Frequency) -> StepLength {
@@ -25,6 +62,7 @@ pub fn counts_days(frequency: Frequency) -> Bool { step_length(frequency) is :mi
 
 fn Axis.step_at(self, stamp: Stamp) -> Int {
   require @calendar.has(stamp.date)
+  claim result == @steps_before(stamp)
 
   match step_length(@frequency) {
     :year => stamp.date.year
@@ -35,6 +73,8 @@ fn Axis.step_at(self, stamp: Stamp) -> Int {
 
 // Returns how many minutes into its step a stamp is.
 pub fn Axis.offset_of(self, stamp: Stamp) -> Int {
+  claim result == @minutes_into_step(stamp)
+
   if step_length(@frequency) is :minutes(length) { stamp.minute % length } else { 0 }
 }
 
@@ -43,6 +83,9 @@ pub type Fault = no_such_date(Date) | ends_before_start | partial_step
 
 // Returns the steps from `first` through `last`.
 pub fn Axis.span_of(self, first: Stamp, last: Stamp) -> Span {
+  claim succeeds == @can_span(first, last)
+  claim if succeeds { @is_span_of(result, first, last) }
+
   if not @calendar.has(first.date) { fail Fault.no_such_date(first.date) }
   if not @calendar.has(last.date) { fail Fault.no_such_date(last.date) }
   if @offset_of(first) != @offset_of(last) { fail Fault.partial_step }
@@ -52,8 +95,29 @@ pub fn Axis.span_of(self, first: Stamp, last: Stamp) -> Span {
   Span { start: first_step, end: last_step + 1 }
 }
 
+// The span has every step that falls on one of the period's days, and it starts and ends with one.
+pub spec fn Axis.is_period(self, span: Span, first: Date, last: Date) -> Bool {
+  (every stamp: Stamp {
+    if @falls_in(stamp, first, last) { span.has(@steps_before(stamp)) }
+  })
+    and (span.start == span.end
+      or (@touches(span.start, first, last) and @touches(span.end - 1, first, last)))
+}
+
+spec fn Axis.falls_in(self, stamp: Stamp, first: Date, last: Date) -> Bool {
+  @has(stamp) and first <= stamp.date and stamp.date <= last
+}
+
+spec fn Axis.touches(self, step: Int, first: Date, last: Date) -> Bool {
+  any stamp: Stamp {
+    @falls_in(stamp, first, last) and @steps_before(stamp) == step
+  }
+}
+
 // Returns the steps that have any of this calendar's days from `first` through `last`.
 pub fn Axis.steps_between(self, first: Date, last: Date) -> Span {
+  claim @is_period(result, first, last)
+
   days = @calendar.days_between(first, last)
   if days.count() == 0 { return Span { start: 0, end: 0 } }
 
