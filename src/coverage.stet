@@ -30,12 +30,19 @@ pub spec fn divides(pieces: [Piece], period: Span) -> Bool {
   }
 }
 
+// No piece is empty, and each starts where the one before it ends.
+pub spec fn are_in_order(pieces: [Piece]) -> Bool {
+  (every piece in pieces { piece.span.start < piece.span.end })
+    and every i in 1..pieces.size { pieces[i - 1].span.end == pieces[i].span.start }
+}
+
 // Returns the period's pieces in order. Between offers of one revision, the earlier in the list
 // wins.
 pub fn choose(offers: [Offer], period: Span) -> List<Piece> {
   proved require every i in 1..offers.size { offers[i - 1].span.start <= offers[i].span.start }
   claim divides(result, period)
   claim every chosen in result { is_well_chosen(chosen, offers) }
+  claim are_in_order(result)
 
   var pieces = List<Piece>(), at = period.start
   var open = List<Size>(), next = 0  // The offers that have step `at`, and the first that's later.

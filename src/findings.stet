@@ -118,6 +118,8 @@ pub fn no_days(one: Series) -> Finding {
 }
 
 fn place(one: Series, span: Span, offset: Int) -> Text {
+  proved require one.axis().is_offset(offset)
+
   axis = one.axis()
   (first, last) = (axis.label(span.start, offset), axis.label(span.end - 1, offset))
   "{one.id.text()}, {first} to {last} ({span.count().with_noun("step", "steps")})"

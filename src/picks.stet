@@ -2,8 +2,11 @@
 import csv
 import ./coverage { Piece }
 import ./findings { Finding }
+import ./names { ListedFile }
 import ./periods { Period }
 import ./series { Series }
+import ./spans { Span }
+import ./steps { Axis }
 
 type Status = read | missing
 
@@ -29,7 +32,69 @@ pub Row is csv.Csv { table_id as "table" }
 
 pub data Pick { rows: List<Row>, warnings: List<Finding> }
 
+// The row says what the piece does. Its indexes count steps from the first date in its file's name.
+spec fn Row.shows(self, piece: Piece, one: Series) -> Bool {
+  axis = one.axis()
+  (first, last) = (piece.span.start, piece.span.end - 1)
+  @belongs_to(one) and @steps == last - first + 1 and match piece.source {
+    none => @status == :missing
+      and @file is none
+      and @first_index is none
+      and @last_index is none
+      and axis.is_label(@first_time, first, 0)
+      and axis.is_label(@last_time, last, 0)
+    some(source) => source < one.files.size and @reads(one.files[source].listed, first, last, axis)
+  }
+}
+
+spec fn Row.reads(self, listed: ListedFile, first: Int, last: Int, axis: Axis) -> Bool {
+  (start, offset) = (axis.steps_before(listed.first), axis.minutes_into_step(listed.first))
+  @status == :read
+    and @file == listed.path
+    and @first_index is some(first_index)
+    and first_index == first - start
+    and @last_index is some(last_index)
+    and last_index == last - start
+    and axis.is_label(@first_time, first, offset)
+    and axis.is_label(@last_time, last, offset)
+}
+
+spec fn Row.belongs_to(self, one: Series) -> Bool {
+  @model == one.id.run.model
+    and @experiment == one.id.run.experiment
+    and @member == one.id.run.member
+    and @table_id == one.id.table_id
+    and @variable == one.id.variable
+    and @grid == one.id.grid
+    and @calendar == one.calendar.kind.title
+}
+
+// There's a row for each piece that's chosen for the period's steps, in order.
+pub spec fn Pick.answers(self, one: Series, period: Period) -> Bool {
+  any wanted: Span, pieces: List<Piece> {
+    one.axis().is_period(wanted, period.first, period.last)
+      and one.is_cover(pieces, wanted)
+      and @rows.size == pieces.size
+      and every i, piece in pieces { @rows[i].shows(piece, one) }
+  }
+}
+
 pub fn Pick.new(one: Series, period: Period) -> Pick {
+  claim result.answers(one, period)
+
+  // Nobody is told to read past either end of a file, or to read nothing.
+  claim every row in result.rows {
+    if row.file is some(path) {
+      any file in one.files {
+        file.listed.path == path
+          and row.first_index is some(first)
+          and row.last_index is some(last)
+          and 0 <= first <= last < file.span.count()
+          and last - first + 1 == row.steps
+      }
+    }
+  }
+
   wanted = one.axis().steps_between(period.first, period.last)
   pieces = one.cover(wanted)
 
@@ -41,6 +106,8 @@ pub fn Pick.new(one: Series, period: Period) -> Pick {
 pub fn Pick.is_complete(self) -> Bool { @rows.all(row => row.status == :read) }
 
 fn row_for(one: Series, piece: Piece) -> Row {
+  claim result.shows(piece, one)
+
   axis = one.axis()
   offset = if piece.source is some(source) {
     axis.offset_of(one.files[source].listed.first)

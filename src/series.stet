@@ -116,21 +116,34 @@ pub fn Series.extent(self) -> Span? {
   Span { start: (try @files.first()).span.start, end: try @files.map(file => file.span.end).max() }
 }
 
-// Returns the period's pieces in order. Their sources are indexes into `files`.
-pub fn Series.cover(self, period: Span) -> List<Piece> {
-  claim coverage.divides(result, period)
+pub spec fn Series.is_cover(self, pieces: [Piece], period: Span) -> Bool {
+  coverage.divides(pieces, period)
+    and coverage.are_in_order(pieces)
+    and @holds_its_steps(pieces)
+    and @has_nothing_better(pieces)
+}
 
-  // Nobody is sent to a file for a step that it lacks.
-  claim every piece in result, step in piece.span.start..piece.span.end {
+// Nobody is sent to a file for a step that it lacks.
+spec fn Series.holds_its_steps(self, pieces: [Piece]) -> Bool {
+  every piece in pieces, step in piece.span.start..piece.span.end {
     if piece.source is some(source) { source < @files.size and @files[source].span.has(step) }
   }
+}
 
-  // Nobody is given an old revision of a step, or told that it's missing, when a file has better.
-  claim every piece in result, step in piece.span.start..piece.span.end, file in @files {
+// Nobody is given an old revision of a step, or told that it's missing, when a file has better.
+spec fn Series.has_nothing_better(self, pieces: [Piece]) -> Bool {
+  every piece in pieces, step in piece.span.start..piece.span.end, file in @files {
     if file.span.has(step) {
-      piece.source is some(source) and @files[source].listed.revision >= file.listed.revision
+      piece.source is some(source)
+        and source < @files.size
+        and @files[source].listed.revision >= file.listed.revision
     }
   }
+}
+
+// Returns the period's pieces in order. Their sources are indexes into `files`.
+pub fn Series.cover(self, period: Span) -> List<Piece> {
+  claim @is_cover(result, period)
 
   coverage.choose(@offers(), period)
 }

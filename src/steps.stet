@@ -126,16 +126,66 @@ pub fn Axis.steps_between(self, first: Date, last: Date) -> Span {
   Span { start: @step_at(opening), end: @step_at(closing) + 1 }
 }
 
+// `text` is how a time that's `offset` minutes into this step is printed.
+pub spec fn Axis.is_label(self, text: Str, step: Int, offset: Int) -> Bool {
+  any stamp: Stamp {
+    @has(stamp)
+      and @steps_before(stamp) == step
+      and @minutes_into_step(stamp) == offset
+      and text == written(stamp, @frequency)
+  }
+}
+
+spec fn written(stamp: Stamp, frequency: Frequency) -> [u8] {
+  year = zero_padded(stamp.date.year, 4)
+  month = year + "-" + zero_padded(stamp.date.month, 2)
+  day = month + "-" + zero_padded(stamp.date.day, 2)
+  match frequency {
+    :yearly => year
+    :monthly => month
+    :daily => day
+    else => day + "T" + zero_padded(stamp.minute / 60, 2) + ":" + zero_padded(stamp.minute % 60, 2)
+  }
+}
+
 // Writes the time that's `offset` minutes into a step, as precisely as a file name would.
 pub fn Axis.label(self, step: Int, offset: Int = 0) -> Text {
+  proved require @is_offset(offset)
+  claim @is_label(result, step, offset)
+
+  write_stamp(@stamp_in(step, offset), @frequency)
+}
+
+pub spec fn Axis.is_offset(self, offset: Int) -> Bool {
+  offset == 0 or any stamp: Stamp { @minutes_into_step(stamp) == offset }
+}
+
+fn Axis.stamp_in(self, step: Int, offset: Int) -> Stamp {
+  require step >= 0
+  proved require @is_offset(offset)
+  claim @has(result) and @steps_before(result) == step and @minutes_into_step(result) == offset
+
   match step_length(@frequency) {
-    :year => step.zero_pad(4)
-    :month => "{(step / 12).zero_pad(4)}-{(step % 12 + 1).zero_pad(2)}"
+    :year => Stamp { date: Date { year: step, month: 1, day: 1 }, minute: 0 }
+    :month => Stamp { date: Date { year: step / 12, month: step % 12 + 1, day: 1 }, minute: 0 }
     :minutes(length) => {
       minutes = step * length + offset
-      date = @calendar.date_of(minutes / minutes_per_day).text()
-      if @frequency == :daily { date } else { "{date}T{clock_time(minutes % minutes_per_day)}" }
+      Stamp {
+        date: @calendar.date_of(minutes / minutes_per_day),
+        minute: minutes % minutes_per_day,
+      }
     }
+  }
+}
+
+fn write_stamp(stamp: Stamp, frequency: Frequency) -> Text {
+  claim result == written(stamp, frequency)
+
+  match frequency {
+    :yearly => stamp.date.year.zero_pad(4)
+    :monthly => "{stamp.date.year.zero_pad(4)}-{stamp.date.month.zero_pad(2)}"
+    :daily => stamp.date.text()
+    :six_hourly | :three_hourly | :hourly => "{stamp.date.text()}T{clock_time(stamp.minute)}"
   }
 }
 
