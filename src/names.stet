@@ -30,7 +30,62 @@ pub data Stamp { date: Date, minute: MinuteOfDay }
 // A revision is the number in a folder's name, such as v20190624. A higher one is newer.
 pub const no_revision = -1
 
-pub data ListedFile { path: Text, series: SeriesId, revision: Int, first: Stamp, last: Stamp }
+pub type ListedFile {
+  pub readonly path: Text,
+  pub readonly series: SeriesId,
+  pub readonly revision: Int,
+  pub readonly first: Stamp,
+  pub readonly last: Stamp,
+}
+  // The series, the dates and the revision are the ones that the path spells.
+  claim is_name_of(last_name(@path), @series, @first, @last)
+  claim @revision == revision_in(last_name(folder_of(@path)))
+
+  // So two files whose names differ only in their dates are in one series.
+  claim frequency_of(@series.table_id) == @series.frequency
+
+spec fn last_name(path: [u8]) -> [u8] {
+  if path.find_last('/') is some(slash) { path[slash + 1..] } else { path }
+}
+
+spec fn folder_of(path: [u8]) -> [u8] { path[..path.find_last('/') else 0] }
+
+spec fn revision_in(folder_name: [u8]) -> Int {
+  if folder_name.starts_with("v") and folder_name[1..].parse_digits(10) is some(number) {
+    number
+  } else {
+    -1
+  }
+}
+
+spec fn is_name_of(name: [u8], id: SeriesId, first: Stamp, last: Stamp) -> Bool {
+  if not name.ends_with(".nc") { return false }
+
+  parts = name[..name.size - 3].parts('_')
+  parts.size == 7
+    and parts[0] == id.variable
+    and parts[1] == id.table_id
+    and parts[2] == id.run.model
+    and parts[3] == id.run.experiment
+    and parts[4] == id.run.member
+    and parts[5] == id.grid
+    and parts[6].cut('-') is (start, some(end))
+    and spells(start, first, id.frequency)
+    and spells(end, last, id.frequency)
+}
+
+// The digits are YYYY, YYYYMM, YYYYMMDD or YYYYMMDDhhmm, as the frequency calls for.
+spec fn spells(digits: [u8], stamp: Stamp, frequency: Frequency) -> Bool {
+  Date { year, month, day } = stamp.date
+  digits.parse_digits(10) is some(number) and match frequency {
+    :yearly => digits.size == 4 and number == year and month == 1 and day == 1 and stamp.minute == 0
+    :monthly => digits.size == 6 and number == year * 100 + month and day == 1 and stamp.minute == 0
+    :daily => digits.size == 8 and number == (year * 100 + month) * 100 + day and stamp.minute == 0
+    else => digits.size == 12
+      and number
+        == ((year * 100 + month) * 100 + day) * 10_000 + stamp.minute / 60 * 100 + stamp.minute % 60
+  }
+}
 
 pub table Problem | message: Str {
   not_utf8        | "isn't UTF-8"
@@ -43,8 +98,24 @@ pub table Problem | message: Str {
 
 const name_bytes = ascii_set_where(c => c is 'a'..='z' | 'A'..='Z' | '0'..='9' | '-')
 
+// The path is that of a fixed field, with no dates, or of a climatology.
+pub spec fn has_no_steps(path: [u8]) -> Bool {
+  name = last_name(path)
+  if not name.ends_with(".nc") { return false }
+
+  parts = name[..name.size - 3].parts('_')
+  (parts.size == 6 and parts[1].contains("fx")) or (parts.size == 7 and parts[6].ends_with("-clim"))
+}
+
 // Returns none for a fixed field or a climatology, which has no time steps to cover.
 pub fn parse(path: Str) -> ListedFile? {
+  claim if succeeds {
+    match result {
+      some(file) => file.path == path
+      none => has_no_steps(path)
+    }
+  }
+
   (folder, name) = split_path(path)
   stem = name.strip_suffix(".nc") else fail Problem.not_cmip6
   parts = stem.split('_').list()
@@ -80,6 +151,8 @@ pub fn parse(path: Str) -> ListedFile? {
 
 // Returns the folder and the last name of a path.
 fn split_path(path: Str) -> (Str, Str) {
+  claim result.0 == folder_of(path) and result.1 == last_name(path)
+
   (before, after) = path.cut_last('/')
   if after is some(name) { (before, name) } else { ("", path) }
 }
@@ -102,6 +175,8 @@ fn frequency_of(table_id: Str) -> Frequency? {
 
 // Reads as much of YYYYMMDDhhmm as the frequency calls for.
 fn parse_stamp(text: Str, frequency: Frequency) -> Stamp {
+  claim if succeeds { spells(text, result, frequency) }
+
   if text.size != frequency.digits { fail Problem.wrong_digits }
 
   padded = text + "000001010000"[text.size..]
