@@ -16,10 +16,29 @@ pub type Listing {
     every file in files { file.series == id }
   }
 
+  // No path that was listed is dropped, unless it has no time steps.
+  claim every path in @seen {
+    names.has_no_steps(path)
+      or has_path(@by_series, path)
+      or @bad_lines.any(line => line.text == path)
+  }
+
+spec fn has_path(by_series: Map<SeriesId, List<ListedFile>>, path: Str) -> Bool {
+  any _, files in by_series { files.any(file => file.path == path) }
+}
+
 pub fn Listing.new() -> Listing { Listing {} }
 
 // A blank line, a comment or a path that was listed before adds nothing.
 pub fn Listing.add_line(edit self, line: [u8]) {
+  claim line.trim().is_empty() or line.trim().starts_with("#") or match line.trim().utf8() {
+    some(path) => @seen.has(path)
+    none => @bad_lines.any(bad => bad.text == line.trim().utf8_lossy())
+  }
+
+  // Earlier lines aren't forgotten.
+  claim (every path in old @seen { @seen.has(path) }) and (old @bad_lines).is_prefix_of(@bad_lines)
+
   trimmed = line.trim()
   if trimmed.is_empty() or trimmed.starts_with("#") { return }
 
@@ -45,6 +64,19 @@ pub data Archive {
   bad_lines: List<BadLine>,
 }
 
+spec fn is_placed(
+  id: SeriesId,
+  files: [ListedFile],
+  all_series: [Series],
+  undeclared: Map<Text, Int>,
+  declarations: Declarations,
+) -> Bool {
+  match declarations.get(id.run.model) {
+    some(own) => any one in all_series { one.id == id and one.is_made_of(files, own) }
+    none => undeclared.has(id.run.model)
+  }
+}
+
 pub fn Archive.new(
   take listing: Listing,
   declarations: Declarations,
@@ -54,8 +86,30 @@ pub fn Archive.new(
     declarations.get(judged.id.run.model) is some(own) and judged.calendar.kind == own.kind
   }
 
+  // A series holds all of its own files, unless their model is reported to have no calendar.
+  claim every id, files in old listing.by_series {
+    is_placed(id, files, result.all_series, result.undeclared, declarations)
+  }
+
+  claim every one in result.all_series { (old listing.by_series).has(one.id) }
+  claim every i, one in result.all_series, j in 0..i { result.all_series[j].id != one.id }
+  claim is_permutation(result.bad_lines, old listing.bad_lines)
+
   var all_series = List<Series>(), undeclared = Map<Text, Int>()
-  for id in listing.by_series.keys().sorted_by(key => key.text()) {
+  spec listed = listing.by_series
+  ids = listing.by_series.keys().sorted_by(key => key.text())
+  prove every id, _ in listed { ids.has(id) }
+  for at, id in ids {
+    // Each series is either still in the listing, or in the archive.
+    invariant every key in ids[..at] { not listing.by_series.has(key) }
+    invariant every key, files in listing.by_series { listed.get(key) == files }
+    invariant every key, files in listed {
+      listing.by_series.has(key) or is_placed(key, files, all_series, undeclared, declarations)
+    }
+
+    invariant every one in all_series { listed.has(one.id) and not listing.by_series.has(one.id) }
+    invariant every i, one in all_series, j in 0..i { all_series[j].id != one.id }
+
     files = listing.by_series.swap_remove(id) else panic("each key is removed once")
     if declarations.get(id.run.model) is some(declaration) {
       all_series.push(Series(id, files, declaration, calendars))

@@ -55,6 +55,8 @@ pub spec fn is_usable(listed: ListedFile, calendar: Calendar, declaration: Decla
 
 // The series has each of these files, and no other. It uses all that can be used.
 pub spec fn Series.is_made_of(self, listing: [ListedFile], declaration: Declaration) -> Bool {
+  opaque
+
   is_permutation(
     @files.map(file => file.listed),
     listing.filter(listed => is_usable(listed, @calendar, declaration)),
