@@ -4,7 +4,7 @@ import ./archive { Archive }
 import ./calendars { Calendars, Kind }
 import ./coverage { Overlap, Piece }
 import ./declarations { gregorian_start }
-import ./names { no_revision }
+import ./names { SeriesId, no_revision }
 import ./series { Reason, Series }
 import ./signs
 import ./spans { Span }
@@ -25,8 +25,57 @@ pub data Finding { topic: Topic, detail: Text }
 
 pub fn Finding.line(self) -> Text { "{@topic.label}: {printf.replace_control_chars(@detail)}" }
 
+// Each bad line, each model with no calendar and each file that's left out starts a finding.
+pub spec fn names_all_unused(found: [Finding], archive: Archive) -> Bool {
+  (every line in archive.bad_lines { mentions(found, :bad_name, line.text) })
+    and (every model, _ in archive.undeclared { mentions(found, :undeclared, model) })
+    and (every one in archive.all_series, file in one.left_out {
+      mentions(found, :left_out, file.listed.path)
+    })
+}
+
+spec fn mentions(found: [Finding], topic: Topic, name: Str) -> Bool {
+  any finding in found { finding.topic == topic and finding.detail.starts_with(name) }
+}
+
+// Each step that the series lacks is in a gap that's reported.
+pub spec fn has_all_gaps(found: [Finding], one: Series) -> Bool {
+  every step: Int {
+    if one.lacks(step) {
+      any finding in found, span: Span { span.has(step) and finding.is_gap(one, span) }
+    }
+  }
+}
+
+// The finding names these steps, and the series lacks them all.
+spec fn Finding.is_gap(self, one: Series, span: Span) -> Bool {
+  @topic == :gap
+    and is_place(@detail, one, span, 0)
+    and every step in span.start..span.end { one.lacks(step) }
+}
+
+spec fn is_place(text: Str, one: Series, span: Span, offset: Int) -> Bool {
+  opaque
+
+  SeriesId { run, table_id, variable, grid, .. } = one.id
+  name = "{run.model} {run.experiment} {run.member} {table_id} {variable} {grid}"
+  any first: Text, last: Text {
+    one.axis().is_label(first, span.start, offset)
+      and one.axis().is_label(last, span.end - 1, offset)
+      and text.starts_with("{name}, {first} to {last} (")
+  }
+}
+
 // Returns everything that `check` reports.
 pub fn check(archive: Archive, calendars: Calendars) -> List<Finding> {
+  claim names_all_unused(result, archive)
+  claim every one in archive.all_series { has_all_gaps(result, one) }
+  claim every finding in result {
+    if finding.topic == :gap {
+      any one in archive.all_series, span: Span { finding.is_gap(one, span) }
+    }
+  }
+
   var found = doubts(archive, calendars)
   for one in archive.all_series {
     extent = one.extent() else continue
@@ -40,6 +89,9 @@ pub fn check(archive: Archive, calendars: Calendars) -> List<Finding> {
 // Returns what could make an answer wrong for any period. A file that isn't used might have been
 // the newest revision.
 pub fn doubts(archive: Archive, calendars: Calendars) -> List<Finding> {
+  claim names_all_unused(result, archive)
+  claim every finding in result { finding.topic.is_problem and finding.topic != :gap }
+
   var found = List<Finding>()
   if archive.all_series.is_empty() and archive.undeclared.is_empty() {
     found.push(Finding { topic: :empty, detail: "no file with time steps is listed" })
@@ -89,12 +141,35 @@ fn explain(reason: Reason, kind: Kind) -> Text {
 }
 
 fn gaps(one: Series, pieces: [Piece]) -> List<Finding> {
-  pieces
-    .filter(piece => piece.source is none)
-    .map(piece => Finding { topic: :gap, detail: place(one, piece.span, 0) })
+  proved require one.extent() is some(extent) and one.is_cover(pieces, extent)
+  claim has_all_gaps(result, one)
+  claim every finding in result {
+    any span: Span { finding.is_gap(one, span) }
+  }
+
+  missing = pieces.filter(piece => piece.source is none)
+  found = missing.map(piece => Finding { topic: :gap, detail: place(one, piece.span, 0) })
+  proof missing_pieces_are_gaps(one, pieces)
+  prove every i, piece in missing { found[i].is_gap(one, piece.span) }
+  prove every step: Int {
+    if one.lacks(step) {
+      any i, piece in missing { piece.span.has(step) and found[i].is_gap(one, piece.span) }
+    }
+  }
+
+  found
+}
+
+proof fn missing_pieces_are_gaps(one: Series, pieces: [Piece]) {
+  require one.extent() is some(extent) and one.is_cover(pieces, extent)
+  claim every step: Int {
+    one.lacks(step) == any piece in pieces { piece.source is none and piece.span.has(step) }
+  }
 }
 
 pub fn overlaps(one: Series, pieces: [Piece]) -> List<Finding> {
+  claim every finding in result { finding.topic is :overlap | :replaced }
+
   coverage.overlaps(one.offers(), pieces).map(overlap => describe_overlap(one, overlap))
 }
 
@@ -119,6 +194,7 @@ pub fn no_days(one: Series) -> Finding {
 
 fn place(one: Series, span: Span, offset: Int) -> Text {
   proved require one.axis().is_offset(offset)
+  claim is_place(result, one, span, offset)
 
   axis = one.axis()
   (first, last) = (axis.label(span.start, offset), axis.label(span.end - 1, offset))

@@ -115,7 +115,27 @@ pub fn Series.offers(self) -> List<Offer> {
 
 // Returns the steps from the first that any file has to the last.
 pub fn Series.extent(self) -> Span? {
+  claim (result is none) == @files.is_empty()
+  claim if result is some(extent) {
+    (every file in @files {
+      extent.start <= file.span.start and file.span.end <= extent.end
+    })
+      and @files.any(file => file.span.start == extent.start)
+      and @files.any(file => file.span.end == extent.end)
+  }
+
   Span { start: (try @files.first()).span.start, end: try @files.map(file => file.span.end).max() }
+}
+
+pub spec fn Series.holds(self, step: Int) -> Bool {
+  any file in @files { file.span.has(step) }
+}
+
+// No usable file has this step, though the series has begun and goes on after it.
+pub spec fn Series.lacks(self, step: Int) -> Bool {
+  not @holds(step)
+    and (any file in @files { file.span.start <= step })
+    and (any file in @files { step < file.span.end })
 }
 
 pub spec fn Series.is_cover(self, pieces: [Piece], period: Span) -> Bool {
