@@ -64,6 +64,12 @@ pub data Archive {
   bad_lines: List<BadLine>,
 }
 
+pub spec fn Archive.uses_every_file(self) -> Bool {
+  @bad_lines.is_empty()
+    and @undeclared.is_empty()
+    and every one in @all_series { one.left_out.is_empty() }
+}
+
 spec fn is_placed(
   id: SeriesId,
   files: [ListedFile],

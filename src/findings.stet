@@ -66,6 +66,24 @@ spec fn is_place(text: Str, one: Series, span: Span, offset: Int) -> Bool {
   }
 }
 
+// A report with no problem in it means that no file is unused and no step is lacking.
+pub proof fn all_is_well(found: [Finding], archive: Archive) {
+  claim if (every finding in found { not finding.topic.is_problem })
+      and names_all_unused(found, archive) {
+    archive.uses_every_file()
+  }
+
+  claim every one in archive.all_series, step: Int {
+    if has_all_gaps(found, one) and one.lacks(step) {
+      any finding in found { finding.topic.is_problem }
+    }
+  }
+
+  prove every one in archive.all_series {
+    one.left_out.is_empty() or one.left_out.has(one.left_out[0])
+  }
+}
+
 // Returns everything that `check` reports.
 pub fn check(archive: Archive, calendars: Calendars) -> List<Finding> {
   claim names_all_unused(result, archive)

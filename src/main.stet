@@ -9,9 +9,10 @@ import system
 import ./archive { Archive, Listing }
 import ./calendars { Calendars }
 import ./declarations { Declarations }
-import ./findings
+import ./findings { Finding }
 import ./periods { Period }
 import ./picks { Pick }
+import ./series { Series }
 
 // Checks the dates in climate model file names, each by its own model's calendar.
 data Options {
@@ -54,8 +55,13 @@ fn read_listings(files: [cli.FileOrDash]) -> Listing {
 
 // Returns whether all is well.
 fn print_check(archive: Archive, calendars: Calendars) -> Bool {
+  claim if succeeds and result {
+    archive.uses_every_file() and every one in archive.all_series, step: Int { not one.lacks(step) }
+  }
+
   found = findings.check(archive, calendars)
   problems = found.count(finding => finding.topic.is_problem)
+  proof findings.all_is_well(found, archive)
   series_count = archive.all_series.size.with_noun("series", "series")
   files = archive.all_series.sum(one => one.files.size).with_noun("usable file", "usable files")
   io.with_stdout(add => {
@@ -66,23 +72,67 @@ fn print_check(archive: Archive, calendars: Calendars) -> Bool {
   problems == 0
 }
 
+fn write_rows(edit writer: csv.Writer, pick: Pick) {
+  claim every row in pick.rows { csv.Writer.write_record<picks.Row>(_, row) returned _ }
+
+  for row in pick.rows {
+    writer.write_record(row) catch _ { panic("a Row is flat") }
+  }
+}
+
+// Passes the CSV to `add`, and returns how many series have steps missing.
+fn write_picks(
+  all_series: [Series],
+  period: Period,
+  edit warnings: List<Finding>,
+  add: fn([u8]) fails io.Error,
+) -> Size {
+  // Each series' pick is written, and no row that isn't from one.
+  claim if succeeds {
+    every one in all_series {
+      any write_rows(_, pick) returned _ { pick.answers(one, period) }
+    }
+  }
+
+  claim before csv.Writer.write_record<picks.Row>(_, row) {
+    any one in all_series, pick: Pick { pick.answers(one, period) and pick.rows.has(row) }
+  } except [add]
+
+  claim if succeeds and result == 0 {
+    every one in all_series { picks.is_covered(one, period) }
+  }
+
+  claim (old warnings).is_prefix_of(warnings)
+
+  var writer = csv.Writer.for_programs(',', line_ending: :lf), incomplete = 0
+  writer.write_header<picks.Row>()
+  add(writer.take_text())
+  for at, one in all_series {
+    invariant incomplete > 0 or every done in all_series[..at] { picks.is_covered(done, period) }
+    invariant every done in all_series[..at] {
+      any write_rows(_, written) returned _ { written.answers(done, period) }
+    }
+
+    pick = Pick(one, period)
+    write_rows(edit writer, pick)
+    add(writer.take_text())
+    warnings += pick.warnings
+    if not pick.is_complete() { incomplete += 1 }
+  }
+
+  incomplete
+}
+
 // Returns whether every series is covered, with nothing in doubt.
 fn print_pick(archive: Archive, calendars: Calendars, period: Period) -> Bool {
-  var warnings = findings.doubts(archive, calendars), incomplete = 0
-  var writer = csv.Writer.for_programs(',', line_ending: :lf)
-  writer.write_header<picks.Row>()
-  io.with_stdout(add => {
-    add(writer.take_text())
-    for one in archive.all_series {
-      pick = Pick(one, period)
-      for row in pick.rows {
-        writer.write_record(row) catch _ { panic("a Row is flat") }
-      }
+  claim if succeeds and result {
+    archive.uses_every_file() and every one in archive.all_series { picks.is_covered(one, period) }
+  }
 
-      add(writer.take_text())
-      warnings += pick.warnings
-      if not pick.is_complete() { incomplete += 1 }
-    }
+  var warnings = findings.doubts(archive, calendars), incomplete = 0
+  proof findings.all_is_well(warnings, archive)
+  io.with_stdout(add => {
+    incomplete = write_picks(archive.all_series, period, edit warnings, add)
   })
 
   for warning in warnings { io.print_error(warning.line()) }
@@ -95,6 +145,8 @@ fn print_pick(archive: Archive, calendars: Calendars, period: Period) -> Bool {
 }
 
 fn run(options: Options) -> Bool {
+  claim if succeeds and result { print_check returned true or print_pick returned true }
+
   declared = read_declarations(options.calendars)
   calendars = Calendars.load()
   match options.command {
@@ -117,6 +169,8 @@ fn report_error(exit_code: u8, message: Str) -> u8 {
 }
 
 fn main() -> u8 {
+  claim if result == 0 and run called { run returned true }
+
   options = cli.read<Options>("modelcal") catch e { return cli.report(e) }
   is_all_well = run(options) catch failure {
     return match failure {

@@ -2,7 +2,7 @@
 import csv
 import ./coverage { Piece }
 import ./findings { Finding }
-import ./names { ListedFile }
+import ./names { ListedFile, Stamp }
 import ./periods { Period }
 import ./series { Series }
 import ./spans { Span }
@@ -71,6 +71,8 @@ spec fn Row.belongs_to(self, one: Series) -> Bool {
 
 // There's a row for each piece that's chosen for the period's steps, in order.
 pub spec fn Pick.answers(self, one: Series, period: Period) -> Bool {
+  opaque
+
   any wanted: Span, pieces: List<Piece> {
     one.axis().is_period(wanted, period.first, period.last)
       and one.is_cover(pieces, wanted)
@@ -79,8 +81,20 @@ pub spec fn Pick.answers(self, one: Series, period: Period) -> Bool {
   }
 }
 
+// Every time in the period is in a step that a usable file has.
+pub spec fn is_covered(one: Series, period: Period) -> Bool {
+  opaque
+
+  every stamp: Stamp {
+    if one.axis().falls_in(stamp, period.first, period.last) {
+      one.holds(one.axis().steps_before(stamp))
+    }
+  }
+}
+
 pub fn Pick.new(one: Series, period: Period) -> Pick {
   claim result.answers(one, period)
+  claim if result.is_complete() { is_covered(one, period) }
 
   // Nobody is told to read past either end of a file, or to read nothing.
   claim every row in result.rows {
@@ -100,7 +114,17 @@ pub fn Pick.new(one: Series, period: Period) -> Pick {
 
   var warnings = findings.overlaps(one, pieces).filter(finding => finding.topic.is_problem)
   if wanted.count() == 0 { warnings.push(findings.no_days(one)) }
-  Pick { rows: pieces.map(piece => row_for(one, piece)), warnings }
+  rows = pieces.map(piece => row_for(one, piece))
+  prove every i, piece in pieces { (rows[i].status == :read) == (piece.source is not none) }
+  prove every step in wanted.start..wanted.end {
+    any piece in pieces { piece.span.has(step) }
+  }
+
+  prove if rows.all(row => row.status == :read) {
+    every step in wanted.start..wanted.end { one.holds(step) }
+  }
+
+  Pick { rows, warnings }
 }
 
 pub fn Pick.is_complete(self) -> Bool { @rows.all(row => row.status == :read) }

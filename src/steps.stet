@@ -104,7 +104,7 @@ pub spec fn Axis.is_period(self, span: Span, first: Date, last: Date) -> Bool {
       or (@touches(span.start, first, last) and @touches(span.end - 1, first, last)))
 }
 
-spec fn Axis.falls_in(self, stamp: Stamp, first: Date, last: Date) -> Bool {
+pub spec fn Axis.falls_in(self, stamp: Stamp, first: Date, last: Date) -> Bool {
   @has(stamp) and first <= stamp.date and stamp.date <= last
 }
 
