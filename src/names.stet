@@ -98,6 +98,22 @@ pub table Problem | message: Str {
 
 const name_bytes = ascii_set_where(c => c is 'a'..='z' | 'A'..='Z' | '0'..='9' | '-')
 
+// Each part is letters, digits and hyphens, and the grid starts with a letter.
+spec fn SeriesId.is_well_formed(self) -> Bool {
+  is_word(@variable)
+    and is_word(@table_id)
+    and is_word(@run.model)
+    and is_word(@run.experiment)
+    and is_word(@run.member)
+    and is_word(@grid)
+    and @grid[0].is_letter()
+    and frequency_of(@table_id) == @frequency
+}
+
+spec fn is_word(part: [u8]) -> Bool {
+  part.size > 0 and every c in part { c.is_letter() or c.is_digit() or c == '-' }
+}
+
 // The path is that of a fixed field, with no dates, or of a climatology.
 pub spec fn has_no_steps(path: [u8]) -> Bool {
   name = last_name(path)
@@ -113,6 +129,13 @@ pub fn parse(path: Str) -> ListedFile? {
     match result {
       some(file) => file.path == path
       none => has_no_steps(path)
+    }
+  }
+
+  // A well-formed name is never refused.
+  claim every id: SeriesId, first: Stamp, last: Stamp {
+    if is_name_of(last_name(path), id, first, last) and id.is_well_formed() {
+      succeeds and result is not none
     }
   }
 
@@ -176,6 +199,9 @@ fn frequency_of(table_id: Str) -> Frequency? {
 // Reads as much of YYYYMMDDhhmm as the frequency calls for.
 fn parse_stamp(text: Str, frequency: Frequency) -> Stamp {
   claim if succeeds { spells(text, result, frequency) }
+  claim every stamp: Stamp {
+    if spells(text, stamp, frequency) { succeeds }
+  }
 
   if text.size != frequency.digits { fail Problem.wrong_digits }
 
