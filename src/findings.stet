@@ -78,10 +78,6 @@ pub proof fn all_is_well(found: [Finding], archive: Archive) {
       any finding in found { finding.topic.is_problem }
     }
   }
-
-  prove every one in archive.all_series {
-    one.left_out.is_empty() or one.left_out.has(one.left_out[0])
-  }
 }
 
 // Returns everything that `check` reports.

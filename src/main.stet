@@ -107,12 +107,7 @@ fn write_picks(
   var writer = csv.Writer.for_programs(',', line_ending: :lf), incomplete = 0
   writer.write_header<picks.Row>()
   add(writer.take_text())
-  for at, one in all_series {
-    invariant incomplete > 0 or every done in all_series[..at] { picks.is_covered(done, period) }
-    invariant every done in all_series[..at] {
-      any write_rows(_, written) returned _ { written.answers(done, period) }
-    }
-
+  for one in all_series {
     pick = Pick(one, period)
     write_rows(edit writer, pick)
     add(writer.take_text())

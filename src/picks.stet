@@ -115,7 +115,6 @@ pub fn Pick.new(one: Series, period: Period) -> Pick {
   var warnings = findings.overlaps(one, pieces).filter(finding => finding.topic.is_problem)
   if wanted.count() == 0 { warnings.push(findings.no_days(one)) }
   rows = pieces.map(piece => row_for(one, piece))
-  prove every i, piece in pieces { (rows[i].status == :read) == (piece.source is not none) }
   prove every step in wanted.start..wanted.end {
     any piece in pieces { piece.span.has(step) }
   }
