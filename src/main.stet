@@ -164,7 +164,8 @@ fn report_error(exit_code: u8, message: Str) -> u8 {
 }
 
 fn main() -> u8 {
-  claim if result == 0 and run called { run returned true }
+  // Only --help exits with 0 without a run in which all was well.
+  claim if result == 0 { run returned true or cli.report returned 0 }
 
   options = cli.read<Options>("modelcal") catch e { return cli.report(e) }
   is_all_well = run(options) catch failure {

@@ -106,7 +106,12 @@ fn judge(listed: ListedFile, calendar: Calendar, declaration: Declaration) -> Sp
   axis.span_of(listed.first, listed.last) catch fault { fail Reason.bad_dates(fault) }
 }
 
-pub fn Series.axis(self) -> Axis { Axis { calendar: @calendar, frequency: @id.frequency } }
+pub fn Series.axis(self) -> Axis {
+  // Other claims count steps by this axis, so they'd share a mistake in it.
+  claim result.calendar.kind == @calendar.kind and result.frequency == @id.frequency
+
+  Axis { calendar: @calendar, frequency: @id.frequency }
+}
 
 // There's an offer for each file, at the same index.
 pub fn Series.offers(self) -> List<Offer> {
