@@ -127,3 +127,17 @@ test "a period may have no days in a model's calendar" with scenarios {
       == CommandResult { exit_code: 2, stderr: "modelcal: --from is after --to\n" }
   })
 }
+
+// `cat` makes such a line of two listings, if the first doesn't end in a line break.
+test "two paths on one line aren't taken for one file" with scenarios {
+  older = daily("Real", "20000101-20000131", "/data/v1")
+  joined =
+    daily("Real", "20000101-20000131", "/data/v2") + daily("Real", "20000201-20000229", "/data/v2")
+  with_tool(() => {
+    expect run_on("pick --from 2000-01 --to 2000-01", [older, joined]) == CommandResult {
+      exit_code: 1,
+      stdout: "{header}Real,hist,r1,day,tas,gn,real,read,2000-01-01,2000-01-31,31,0,30,{older}\n",
+      stderr: "bad name: {joined} has more than one file name\n",
+    }
+  })
+}
