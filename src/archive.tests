@@ -61,3 +61,27 @@ test "what can't be used is kept, to be reported" {
   expect archive.all_series.is_empty() and archive.undeclared == Map.of_pairs([("Other", 2)])
   expect archive.bad_lines.map(line => line.problem) == [:not_cmip6, :not_utf8]
 }
+
+const line_parts: List<Text> = [
+  "tas_day_Real_hist_r1_gn_20000101-20000131.nc",
+  "/data/v1/pr_3hr_Real_hist_r1_gn_200001010130-200001312230.nc",
+  "https://esgf1.nci.org.au/my_data/v2/tos_Oyr_Other_hist_r1_gn_2000-2001.nc",
+  "v3/orog_fx_Real_hist_r1_gn.nc",
+  "v4/co2_Amon_Real_hist_r1_gn_185001-201412-clim.nc",
+]
+
+test "whatever joins two paths on a line, neither is dropped in silence" (drawn: Text) {
+  between = each("", " ", "\t", "\r", "\u{0}", ",", "/", " -> ", drawn)
+  for first in line_parts {
+    for second in line_parts {
+      var listing = Listing()
+      listing.add_line(first)
+      listing.add_line(second)
+      expect listing.bad_lines.is_empty()
+
+      line = first + between + second
+      listing.add_line(line)
+      expect listing.bad_lines.map(bad => copy bad.text) == [line]
+    }
+  }
+}
