@@ -89,6 +89,7 @@ spec fn spells(digits: [u8], stamp: Stamp, frequency: Frequency) -> Bool {
 
 pub table Problem | message: Str {
   not_utf8        | "isn't UTF-8"
+  several_names   | "has more than one file name"
   not_cmip6       | "isn't a CMIP6 file name"
   unknown_table   | "has a table whose time step isn't known"
   no_dates        | "has no dates"
@@ -114,6 +115,10 @@ spec fn is_word(part: [u8]) -> Bool {
   part.size > 0 and every c in part { c.is_letter() or c.is_digit() or c == '-' }
 }
 
+spec fn has_plain_folders(path: [u8]) -> Bool {
+  every name in folder_of(path).parts('/') { not (name.contains(".nc") and name.has('_')) }
+}
+
 // The path is that of a fixed field, with no dates, or of a climatology.
 pub spec fn has_no_steps(path: [u8]) -> Bool {
   name = last_name(path)
@@ -132,15 +137,19 @@ pub fn parse(path: Str) -> ListedFile? {
     }
   }
 
-  // A well-formed name is never refused.
+  // A well-formed name is never refused, unless one of its folders could be another file's name.
   claim every id: SeriesId, first: Stamp, last: Stamp {
-    if is_name_of(last_name(path), id, first, last) and id.is_well_formed() {
+    if is_name_of(last_name(path), id, first, last)
+        and id.is_well_formed()
+        and has_plain_folders(path) {
       succeeds and result is not none
     }
   }
 
   (folder, name) = split_path(path)
   stem = name.strip_suffix(".nc") else fail Problem.not_cmip6
+  if folder.split('/').any(part => has_file_name(part)) { fail Problem.several_names }
+
   parts = stem.split('_').list()
   [variable, table_id, model, experiment, member, grid, ..] = parts else fail Problem.not_cmip6
   is_plain = parts.all(part => not part.is_empty() and part.skip(0, name_bytes) == part.size)
@@ -171,6 +180,10 @@ pub fn parse(path: Str) -> ListedFile? {
     last: parse_stamp(last, frequency),
   }
 }
+
+// A line with several paths looks like one, with the earlier names among its folders. A name has
+// at least six parts, and ".nc" alone isn't enough, since it's in hosts such as nci.org.au's.
+fn has_file_name(text: Str) -> Bool { text.contains(".nc") and text.split('_').count() >= 6 }
 
 // Returns the folder and the last name of a path.
 fn split_path(path: Str) -> (Str, Str) {

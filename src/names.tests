@@ -19,6 +19,12 @@ test "only the folder that a file is in gives its revision" {
   expect file_at(each("", "/", "v2/latest/", "v/", "v2b/", "2/") + name).revision == no_revision
 }
 
+test "a folder may have spaces, underscores or .nc in its name" {
+  folder =
+    each("My Data", "tas_Amon_M_historical_r1_gn", "mirror_esgf.nci.org.au", "a_b_c_d_e_f/g.nc")
+  expect file_at("{folder}/v3/tas_Amon_M_historical_r1_gn_185001-185012.nc").revision == 3
+}
+
 test "a table gives its frequency" {
   cases: List<(Frequency, Str)> = [
     (:yearly, "Oyr Eyr IyrAnt"),
