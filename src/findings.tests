@@ -70,3 +70,11 @@ test "each model is weighed by its own files, across its series" {
 }
 
 expect report([]) == ["empty: no file with time steps is listed"]
+
+// A shell loop makes such a path of "$folder/$name", if the folder ends in a slash.
+test "a doubled slash doesn't cost a file its revision" {
+  (older, newer) =
+    (daily("Real", "20000101-20000131", "v1"), daily("Real", "20000101-20000131", "v2/"))
+  place = "Real hist r1 day tas gn, 2000-01-01 to 2000-01-31 (31 steps)"
+  expect report([older, newer]) == ["replaced: {place}: {newer} replaces {older}"]
+}
