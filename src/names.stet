@@ -39,7 +39,7 @@ pub type ListedFile {
 }
   // The series, the dates and the revision are the ones that the path spells.
   claim is_name_of(last_name(@path), @series, @first, @last)
-  claim @revision == revision_in(last_name(folder_of(@path)))
+  claim @revision == revision_in(parent_name(@path))
 
   // So two files whose names differ only in their dates are in one series.
   claim frequency_of(@series.table_id) == @series.frequency
@@ -49,6 +49,11 @@ spec fn last_name(path: [u8]) -> [u8] {
 }
 
 spec fn folder_of(path: [u8]) -> [u8] { path[..path.find_last('/') else 0] }
+
+// The name of the folder that a file is in. An empty part or "." leads to no other folder.
+spec fn parent_name(path: [u8]) -> [u8] {
+  folder_of(path).parts('/').last_where(name => name != "" and name != ".") else ""
+}
 
 spec fn revision_in(folder_name: [u8]) -> Int {
   if folder_name.starts_with("v") and folder_name[1..].parse_digits(10) is some(number) {

@@ -20,7 +20,10 @@ CALENDAR_OF = {"A": "real", "A-2": "real", "B": "noleap", "C": "360_day"}
 CALENDARS = ["real", "noleap", "360_day"]
 MINUTES = {"6hrLev": 360, "3hr": 180, "E1hr": 60}
 TABLES = ["Oyr", "Amon", "day", *MINUTES]
-REVISIONS = {"v0/": 0, "v8/": 8, "v9/": 9, "v10/": 10, "mirror/v10/": 10, "": None, "v11/latest/": None}
+REVISIONS = {
+    "v0/": 0, "v8/": 8, "v9/": 9, "v10/": 10, "mirror/v10/": 10, "v12//": 12, "./v13/.//": 13,
+    "": None, "v11/latest/": None, "v14/../": None,
+}
 
 BAD_NAMES = {
     "README": "isn't a CMIP6 file name",
