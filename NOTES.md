@@ -21,7 +21,7 @@
 - The length of a step comes from the table's name. Decadal and sub-hourly tables don't give one, so their files are reported as bad names.
 - A file is taken to hold every step from its first date through its last.
 - A step that's shorter than a day is the part of the day that its stamp falls in, so 00:00 and 01:30 are one three-hourly step. A missing one is printed by its start. A file's two stamps have to be a whole number of steps apart.
-- Revisions are compared as numbers. A file that isn't directly in a `vNUMBER` folder loses to any that is, and that's reported as an `overlap`. So are copies of one file at two paths.
+- Revisions are compared as numbers. `v2//NAME` and `v2/./NAME` are in the folder `v2`. A file that isn't directly in a `vNUMBER` folder loses to any that is, and that's reported as an `overlap`. So are copies of one file at two paths.
 - An overlap is reported against the file that wins it, and not between two that both lose.
 - A file suits a calendar badly if one of its dates doesn't exist there, and best if it ends on a month's last day. A model is `suspect` if more of its daily and finer files prefer another calendar than prefer the declared one. Whole-year files can't tell the real calendar from the leap-free one.
 - A period's end has to exist in some calendar, but not in every one: `--to 2000-12-31` ends a 360-day year on December 30. If a model's calendar has none of the period, its series get no rows, only a `no days` note, which isn't a problem.

@@ -180,7 +180,7 @@ pub fn parse(path: Str) -> ListedFile? {
       grid,
       frequency,
     },
-    revision: revision_of(split_path(folder).1),
+    revision: revision_of(folder),
     first: parse_stamp(first, frequency),
     last: parse_stamp(last, frequency),
   }
@@ -198,8 +198,10 @@ fn split_path(path: Str) -> (Str, Str) {
   if after is some(name) { (before, name) } else { ("", path) }
 }
 
-fn revision_of(folder_name: Str) -> Int {
-  digits = folder_name.strip_prefix("v") else return no_revision
+// "v2/" and "v2/." are the folder v2 too.
+fn revision_of(folder: Str) -> Int {
+  name = folder.split('/').list().last_where(part => part != "" and part != ".") else ""
+  digits = name.strip_prefix("v") else return no_revision
   digits.parse_digits(10) else no_revision
 }
 
