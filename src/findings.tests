@@ -78,3 +78,10 @@ test "a doubled slash doesn't cost a file its revision" {
   place = "Real hist r1 day tas gn, 2000-01-01 to 2000-01-31 (31 steps)"
   expect report([older, newer]) == ["replaced: {place}: {newer} replaces {older}"]
 }
+
+// This table has 24 hours for each month of a mean year, whatever years the name gives.
+test "a climatology of the hours of the day isn't taken for hourly steps" {
+  path = "v1/rlut_E1hrClimMon_Real_amip_r1_gn_197901010030-201412312330.nc"
+  expect report([path, daily("Real", "20000101-20000131")])
+    == ["bad name: {path} has a table whose time step isn't known"]
+}
