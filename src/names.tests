@@ -25,16 +25,18 @@ test "a folder may have spaces, underscores or .nc in its name" {
   expect file_at("{folder}/v3/tas_Amon_M_historical_r1_gn_185001-185012.nc").revision == 3
 }
 
-test "a table gives its frequency" {
-  cases: List<(Frequency, Str)> = [
-    (:yearly, "Oyr Eyr IyrAnt"),
-    (:monthly, "Amon SImon AERmonZ ImonGre"),
-    (:daily, "day Oday EdayZ CFday"),
-    (:six_hourly, "6hrLev 6hrPlevPt E6hrZ"),
-    (:three_hourly, "3hr CF3hr E3hrPt"),
-    (:hourly, "E1hr AERhr"),
+test "each of CMIP6's 43 tables gives its frequency, or none if its steps can't be counted" {
+  cases: List<(Frequency?, Str)> = [
+    (:yearly, "Eyr IyrAnt IyrGre Oyr"),
+    (:monthly, "AERmon AERmonZ Amon CFmon Emon EmonZ ImonAnt ImonGre LImon Lmon Omon SImon"),
+    (:daily, "AERday CFday day Eday EdayZ Oday SIday"),
+    (:six_hourly, "6hrLev 6hrPlev 6hrPlevPt E6hrZ"),
+    (:three_hourly, "3hr CF3hr E3hr E3hrPt"),
+    (:hourly, "AERhr E1hr"),
+    (none, "CFsubhr E1hrClimMon Efx Esubhr fx IfxAnt IfxGre Oclim Odec Ofx"),
   ]
 
+  expect cases.sum(((_, tables)) => tables.words().count()) == 43
   for (frequency, tables) in cases {
     for table_id in tables.words() { expect frequency_of(table_id) == frequency }
   }
