@@ -18,7 +18,7 @@
 ## Other rules
 - Blank lines, lines that start with `#` and repeats of a path are skipped in silence. So are fixed fields and climatologies (`-clim`), which have no time steps to cover.
 - A line with several paths is a bad name. So is a path through a folder that's named like a CMIP6 file, with `.nc` and at least five `_`, since it looks the same.
-- The length of a step comes from the table's name. Decadal and sub-hourly tables don't give one, so their files are reported as bad names.
+- The length of a step comes from the table's name. Decadal and sub-hourly tables don't give one, so their files are reported as bad names. So is a file of `Oclim` or `E1hrClimMon` whose name lacks `-clim`.
 - A file is taken to hold every step from its first date through its last.
 - A step that's shorter than a day is the part of the day that its stamp falls in, so 00:00 and 01:30 are one three-hourly step. A missing one is printed by its start. A file's two stamps have to be a whole number of steps apart.
 - Revisions are compared as numbers. `v2//NAME` and `v2/./NAME` are in the folder `v2`. A file that isn't directly in a `vNUMBER` folder loses to any that is, and that's reported as an `overlap`. So are copies of one file at two paths.
