@@ -141,3 +141,13 @@ test "two paths on one line aren't taken for one file" with scenarios {
     }
   })
 }
+
+test "a line that isn't UTF-8 is one problem, however often it's listed" with scenarios {
+  with_tool(() => {
+    write_file("a", concat([daily("Real", "20000101-20000131"), "\nm", [0xe9], "mo\n"]))
+    expect run_command("check -c calendars.csv a a") == CommandResult {
+      exit_code: 1,
+      stdout: "bad name: m\u{fffd}mo isn't UTF-8\n1 series, 1 usable file, 1 problem\n",
+    }
+  })
+}
