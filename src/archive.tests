@@ -85,3 +85,13 @@ test "whatever joins two paths on a line, neither is dropped in silence" (drawn:
     }
   }
 }
+
+test "listing any lines a second time changes nothing" (drawn: List<List<u8>>) {
+  lines = drawn + line_parts.map(path => copy path.bytes)
+  var listing = Listing()
+  for line in lines { listing.add_line(line) }
+
+  once = copy listing
+  for line in lines { listing.add_line(line) }
+  expect listing == once
+}
