@@ -10,17 +10,20 @@ pub data BadLine { text: Text, problem: names.Problem }
 pub type Listing {
   by_series: Map<SeriesId, List<ListedFile>> = Map(),
   bad_lines: List<BadLine> = [],
-  seen: Set<Text> = Set(),
+  seen: Set<List<u8>> = Set(),
 }
   claim every id, files in @by_series {
     every file in files { file.series == id }
   }
 
   // No path that was listed is dropped, unless it has no time steps.
-  claim every path in @seen {
-    names.has_no_steps(path)
-      or has_path(@by_series, path)
-      or @bad_lines.any(line => line.text == path)
+  claim every line in @seen {
+    match line.utf8() {
+      some(path) => names.has_no_steps(path)
+        or has_path(@by_series, path)
+        or @bad_lines.any(bad => bad.text == path)
+      none => @bad_lines.any(bad => bad.text == line.utf8_lossy())
+    }
   }
 
 spec fn has_path(by_series: Map<SeriesId, List<ListedFile>>, path: Str) -> Bool {
@@ -29,25 +32,20 @@ spec fn has_path(by_series: Map<SeriesId, List<ListedFile>>, path: Str) -> Bool 
 
 pub fn Listing.new() -> Listing { Listing {} }
 
-// A blank line, a comment or a path that was listed before adds nothing.
+// A blank line, a comment or a line that was listed before adds nothing.
 pub fn Listing.add_line(edit self, line: [u8]) {
-  claim line.trim().is_empty() or line.trim().starts_with("#") or match line.trim().utf8() {
-    some(path) => @seen.has(path)
-    none => @bad_lines.any(bad => bad.text == line.trim().utf8_lossy())
-  }
+  claim line.trim().is_empty() or line.trim().starts_with("#") or @seen.has(line.trim())
 
   // Earlier lines aren't forgotten.
   claim (every path in old @seen { @seen.has(path) }) and (old @bad_lines).is_prefix_of(@bad_lines)
 
   trimmed = line.trim()
-  if trimmed.is_empty() or trimmed.starts_with("#") { return }
+  if trimmed.is_empty() or trimmed.starts_with("#") or not @seen.add(trimmed) { return }
 
   path = trimmed.utf8() else {
     @bad_lines.push(BadLine { text: trimmed.utf8_lossy(), problem: :not_utf8 })
     return
   }
-
-  if not @seen.add(path) { return }
 
   parsed = names.parse(path) catch problem {
     @bad_lines.push(BadLine { text: path, problem })
