@@ -151,3 +151,18 @@ test "a line that isn't UTF-8 is one problem, however often it's listed" with sc
     }
   })
 }
+
+test "a listing is read alike whichever way its lines end" with scenarios {
+  lines: List<Text> = [
+    "# mended",
+    daily("Real", "20000101-20000131", "v2"),
+    "# more",
+    daily("Real", "20000201-20000229"),
+  ]
+  with_tool(() => {
+    write_file("old", daily("Real", "20000101-20000131"))
+    write_file("new", lines.join(each("\n", "\r\n", "\r")))
+    expect run_command("check -c calendars.csv old new").stdout
+      .ends_with("\n1 series, 3 usable files, 0 problems\n")
+  })
+}
