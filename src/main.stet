@@ -45,7 +45,9 @@ fn read_declarations(file: cli.File) -> Declarations {
 fn read_listings(files: [cli.FileOrDash]) -> Listing {
   var listing = Listing()
   for file in files {
-    io.reader_or_stdin(file.path()).each_line(line => listing.add_line(line)) catch e {
+    io.reader_or_stdin(file.path()).each_line(up_to_lf => {
+      for line in up_to_lf.split('\r') { listing.add_line(line) }  // CR alone ends a line too.
+    }) catch e {
       fail Failure.bad_input("{e.unquoted()}")
     }
   }
