@@ -4,8 +4,11 @@
 - **Which file names?** The spec gives no form. The program reads CMIP6's, and takes a file's revision from the folder that it's in, such as `v20190624`.
 - **What is a model run?** Here it's a model, an experiment and an ensemble member. So `historical` is never joined to the scenario that continues it, though people often do that by hand.
 - **Who wins an overlap within one revision?** The spec doesn't say. The file that starts first does, then the longer one, then the path that sorts first. It's reported as a problem.
-- **May an older revision fill a hole in a newer one?** Here it may, since only overlaps go to the newest. If a publisher withdrew those steps on purpose, the old file has to come out of the listing.
-- **Is `standard` the real calendar before 1582-10-15?** In the CF conventions it's Julian until then, and Python's calendar isn't. So a daily or finer file that starts earlier is left out and reported, unless its model is declared `proleptic_gregorian`. Missing days before then are counted as Python counts them.
+- **May an older revision fill a hole in a newer one?** Here it may, since only overlaps go to the newest. Neither command calls that a problem, so if a publisher withdrew those steps on purpose, the old file has to come out of the listing. The alternative is to warn, or to call the steps missing.
+- **Is `standard` the real calendar before 1582-10-15?** In the CF conventions it's Julian until then, and Python's calendar isn't. So a daily or finer file that starts earlier is left out and reported, unless its model is declared `proleptic_gregorian`. Missing days before then are counted as Python counts them, and so a Julian leap day such as 1500-02-29 is in no period, and counts toward `suspect`. The alternative is a fourth calendar.
+- **May a series mix ways of stamping its steps?** Here it may, with no warning. But 00:00 can stamp the three hours before it, and is always taken for the three after. So if such a file is next to one that's stamped 01:30 to 22:30, `check` can report a gap of one step that isn't there, or `pick` can read the same hours from both and exit with 0. The alternative is to report a series whose files are stamped differently.
+- **May a listing have other columns,** as those from `ls -l` or `sha256sum` do? Here a folder may have spaces in its name, so they're taken for part of the path, and `pick` prints them in `file` with no warning. The alternative is to refuse a path with a space.
+- **Should an impossible date weigh more toward `suspect`?** Here each file has one vote. So a real-calendar model with a file for each day, declared `noleap`, isn't called suspect: February 28 and 29 cancel out. Its leap days are still reported as left out.
 
 ## Rules that must always hold
 1. Each covered time step comes from exactly one file, and that file holds it.
