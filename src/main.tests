@@ -166,3 +166,71 @@ test "a listing is read alike whichever way its lines end" with scenarios {
       .ends_with("\n1 series, 3 usable files, 0 problems\n")
   })
 }
+
+fn three_hourly(variable: Str, times: Str, folder: Str = "v1") -> Text {
+  "{folder}/{variable}_3hr_NoLeap_hist_r1_gn_{times}.nc"
+}
+
+fn mixed_stamps_line(first: Str, other: Str) -> Text {
+  "mixed stamps: NoLeap hist r1 3hr pr gn: {first} and {other} "
+    + "are stamped at different times in their steps"
+}
+
+test "pick warns of mixed stamps, if it reads both kinds" with scenarios {
+  middle = three_hourly("pr", "200001010130-200012312230")
+  start = three_hourly("pr", "200101010000-200112312100")
+  read_it = "NoLeap,hist,r1,3hr,pr,gn,noleap,read"
+  with_tool(() => {
+    expect run_on("pick --from 2000-12-31 --to 2001-01-01", [middle, start]) == CommandResult {
+      exit_code: 1,
+      stdout: header + """
+        {read_it},2000-12-31T01:30,2000-12-31T22:30,8,2912,2919,{middle}
+        {read_it},2001-01-01T00:00,2001-01-01T21:00,8,0,7,{start}
+
+        """,
+      stderr: "{mixed_stamps_line(middle, start)}\n",
+    }
+
+    expect run_on("pick --from 2001 --to 2001", [middle, start]) == CommandResult {
+      stdout: "{header}{read_it},2001-01-01T00:00,2001-12-31T21:00,2920,0,2919,{start}\n",
+    }
+  })
+}
+
+test "check reports mixed stamps once for a series, after its other lines" with scenarios {
+  first = three_hourly("pr", "200001010130-200012312230")
+  other = three_hourly("pr", "200201010300-200301010000")
+  paths = [
+    three_hourly("tas", "200201010000-200212312100"),
+    three_hourly("pr", "200301010400-200312312200"),
+    other,
+    three_hourly("pr", "200101010130-200112312230"),
+    first,
+    three_hourly("tas", "200001010000-200012312100"),
+  ]
+
+  with_tool(() => {
+    expect run_on("check", paths) == CommandResult {
+      exit_code: 1,
+      stdout: """
+        gap: NoLeap hist r1 3hr pr gn, 2002-01-01T00:00 to 2002-01-01T00:00 (1 step)
+        {mixed_stamps_line(first, other)}
+        gap: NoLeap hist r1 3hr tas gn, 2001-01-01T00:00 to 2001-12-31T21:00 (2,920 steps)
+        2 series, 6 usable files, 3 problems
+
+        """,
+    }
+  })
+}
+
+test "the stamps of a file that's wholly replaced don't count" with scenarios {
+  before = three_hourly("pr", "200001010130-200012312230")
+  older = three_hourly("pr", "200101010000-200112312100")
+  newer = three_hourly("pr", "200101010130-200112312230", "v2")
+  place = "NoLeap hist r1 3hr pr gn, 2001-01-01T01:30 to 2001-12-31T22:30 (2,920 steps)"
+  with_tool(() => {
+    expect run_on("check", [before, older, newer]) == CommandResult {
+      stdout: "replaced: {place}: {newer} replaces {older}\n1 series, 3 usable files, 0 problems\n",
+    }
+  })
+}
