@@ -61,6 +61,13 @@ fn print_check(archive: Archive, calendars: Calendars) -> Bool {
     archive.uses_every_file() and every one in archive.all_series, step: Int { not one.lacks(step) }
   }
 
+  // All isn't well if the files that win a series' steps are stamped in different ways.
+  claim every one in archive.all_series {
+    if succeeds and result and one.extent() is some(extent) {
+      one.is_stamped_alike(one.cover(extent))
+    }
+  }
+
   found = findings.check(archive, calendars)
   problems = found.count(finding => finding.topic.is_problem)
   proof findings.all_is_well(found, archive)
@@ -124,6 +131,15 @@ fn write_picks(
 fn print_pick(archive: Archive, calendars: Calendars, period: Period) -> Bool {
   claim if succeeds and result {
     archive.uses_every_file() and every one in archive.all_series { picks.is_covered(one, period) }
+  }
+
+  // All isn't well if a series' rows are from files that are stamped in different ways.
+  claim if succeeds and result {
+    every one in archive.all_series {
+      any write_rows(_, pick) returned _ {
+        pick.answers(one, period) and pick.is_stamped_alike(one)
+      }
+    }
   }
 
   var warnings = findings.doubts(archive, calendars), incomplete = 0

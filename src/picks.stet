@@ -81,6 +81,17 @@ pub spec fn Pick.answers(self, one: Series, period: Period) -> Bool {
   }
 }
 
+// The files that the rows say to read are all stamped in one way.
+pub spec fn Pick.is_stamped_alike(self, one: Series) -> Bool {
+  opaque
+
+  any pieces: List<Piece> {
+    one.is_stamped_alike(pieces)
+      and @rows.size == pieces.size
+      and every i, piece in pieces { @rows[i].shows(piece, one) }
+  }
+}
+
 // Every time in the period is in a step that a usable file has.
 pub spec fn is_covered(one: Series, period: Period) -> Bool {
   opaque

@@ -168,6 +168,18 @@ spec fn Series.has_nothing_better(self, pieces: [Piece]) -> Bool {
   }
 }
 
+// Every file that wins one of these pieces has its first time equally far into its step.
+pub spec fn Series.is_stamped_alike(self, pieces: [Piece]) -> Bool {
+  every a in pieces, b in pieces {
+    if a.source is some(i) and b.source is some(j) {
+      i < @files.size
+        and j < @files.size
+        and @axis().minutes_into_step(@files[i].listed.first)
+          == @axis().minutes_into_step(@files[j].listed.first)
+    }
+  }
+}
+
 // Returns the period's pieces in order. Their sources are indexes into `files`.
 pub fn Series.cover(self, period: Span) -> List<Piece> {
   claim @is_cover(result, period)

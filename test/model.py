@@ -146,7 +146,7 @@ class Archive:
         return [step for step in all_steps(CALENDAR_OF[series.model], self.era, series.table) if first <= step <= last]
 
     def cover(self, series, wanted):
-        """Returns the runs of steps, each as (file, steps, indexes), and the lines about overlaps."""
+        """Returns the runs of steps, each as (file, steps, indexes), and the lines about overlaps and stamps."""
         index_in = {
             file: {step: index for index, step in enumerate(self.steps_from(series, file.first, file.last))}
             for file in self.usable[series]
@@ -172,7 +172,18 @@ class Archive:
                     overlaps.append((run[0], f"overlap: {where} is used, but isn't known to be newer than {loser.path}"))
 
         runs = [(file, run, file and [index_in[file][step] for step in run]) for file, run in runs_of(wanted)]
-        return runs, [line for _, line in sorted(overlaps, key=lambda overlap: overlap[0])]
+        lines = [line for _, line in sorted(overlaps, key=lambda overlap: overlap[0])]
+        return runs, lines + mixed_stamps(series, [source[step] for step in wanted if step in source])
+
+
+def mixed_stamps(series, winners):
+    """`winners` has the file that wins each step, in order of time."""
+    earliest = {}
+    for file in winners:
+        earliest.setdefault(file.offsets[0], file.path)
+    paths = " and ".join(list(earliest.values())[:2])
+    line = f"mixed stamps: {' '.join(series)}: {paths} are stamped at different times in their steps"
+    return [line] if len(earliest) > 1 else []
 
 
 def place(series, run, offset):
@@ -185,8 +196,8 @@ def expected_check(archive):
     for series, files in archive.usable.items():
         if files:
             extent = archive.steps_from(series, min(file.first for file in files), max(file.last for file in files))
-            runs, overlaps = archive.cover(series, extent)
-            lines += [f"gap: {place(series, run, 0)}" for file, run, _ in runs if not file] + overlaps
+            runs, remarks = archive.cover(series, extent)
+            lines += [f"gap: {place(series, run, 0)}" for file, run, _ in runs if not file] + remarks
 
     problems = sum(not line.startswith("replaced") for line in lines)
     usable = counted(sum(map(len, archive.usable.values())), "usable file", "usable files")
@@ -200,14 +211,14 @@ def expected_pick(archive, first, last):
     for series in archive.usable:
         calendar = CALENDAR_OF[series.model]
         days = [day for day in days_in(calendar, archive.era) if first <= day and day[:len(last)] <= last]
-        runs, overlaps = archive.cover(series, steps_on(days, series.table))
+        runs, remarks = archive.cover(series, steps_on(days, series.table))
         for file, run, indexes in runs:
             times = [label(series.table, step, file.offsets[0] if file else 0) for step in (run[0], run[-1])]
             source = [indexes[0], indexes[-1], file.path] if file else ["", "", ""]
             rows.append([*series, calendar, "read" if file else "missing", *times, len(run), *source])
 
         incomplete += any(not file for file, _, _ in runs)
-        warnings += [line for line in overlaps if line.startswith("overlap")]
+        warnings += [line for line in remarks if not line.startswith("replaced")]
         if not days:
             warnings.append(f"no days: {' '.join(series)}: none of the period is in the {calendar} calendar")
 
@@ -297,7 +308,7 @@ for seed in range(100):
     reached.update(compare(["pick", "--from", first, "--to", last], listing, expected_pick(archive, first, last)))
 
 # A change to how archives are drawn mustn't stop any outcome from being compared.
-IN_BOTH = ["0", "1", "empty", "bad name", "undeclared", "suspect", "left out", "overlap"]
+IN_BOTH = ["0", "1", "empty", "bad name", "undeclared", "suspect", "left out", "overlap", "mixed stamps"]
 for command, others in {"check": ["gap", "replaced"], "pick": ["missing", "no days"]}.items():
     for shown in IN_BOTH + others:
         assert reached[f"{command} {shown}"] >= 3, (command, shown)
