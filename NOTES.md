@@ -6,7 +6,6 @@
 - **Who wins an overlap within one revision?** The spec doesn't say. The file that starts first does, then the longer one, then the path that sorts first. It's reported as a problem.
 - **May an older revision fill a hole in a newer one?** Here it may, since only overlaps go to the newest. Neither command calls that a problem, so if a publisher withdrew those steps on purpose, the old file has to come out of the listing. The alternative is to warn, or to call the steps missing.
 - **Is `standard` the real calendar before 1582-10-15?** In the CF conventions it's Julian until then, and Python's calendar isn't. So a daily or finer file that starts earlier is left out and reported, unless its model is declared `proleptic_gregorian`. Missing days before then are counted as Python counts them, and so a Julian leap day such as 1500-02-29 is in no period, and counts toward `suspect`. The alternative is a fourth calendar.
-- **May a series mix ways of stamping its steps?** Here it may, with no warning. But 00:00 can stamp the three hours before it, and is always taken for the three after. So if such a file is next to one that's stamped 01:30 to 22:30, `check` can report a gap of one step that isn't there, or `pick` can read the same hours from both and exit with 0. The alternative is to report a series whose files are stamped differently.
 - **May a listing have other columns,** as those from `ls -l` or `sha256sum` do? Here a folder may have spaces in its name, so they're taken for part of the path, and `pick` prints them in `file` with no warning. The alternative is to refuse a path with a space.
 - **Should an impossible date weigh more toward `suspect`?** Here each file has one vote. So a real-calendar model with a file for each day, declared `noleap`, isn't called suspect: February 28 and 29 cancel out. Its leap days are still reported as left out.
 
@@ -17,6 +16,7 @@
 4. Dates are judged only by their own model's calendar.
 5. Files from different model runs are never joined into one series.
 6. No file that should have time steps is left out without a word.
+7. Neither command exits with 0 when the files that it chooses for one series are stamped in different ways.
 
 ## Other rules
 - A listing's lines end in LF, CR LF or CR. Blank lines, lines that start with `#` and repeats of a path are skipped in silence. So are fixed fields and climatologies (`-clim`), which have no time steps to cover.
@@ -24,6 +24,7 @@
 - The length of a step comes from the table's name. Decadal and sub-hourly tables don't give one, so their files are reported as bad names. So is a file of `Oclim` or `E1hrClimMon` whose name lacks `-clim`.
 - A file is taken to hold every step from its first date through its last.
 - A step that's shorter than a day is the part of the day that its stamp falls in, so 00:00 and 01:30 are one three-hourly step. A missing one is printed by its start. A file's two stamps have to be a whole number of steps apart.
+- A file's stamping is how many minutes into its step its first time falls. Only files that win a step are compared: anywhere in the series for `check`, and inside the period for `pick`. A series gets at most one `mixed stamps` line, after its `gap`, `overlap` and `replaced` lines. It names the file that wins the earliest step, and the one that wins the earliest step that's stamped otherwise.
 - Revisions are compared as numbers. `v2//NAME` and `v2/./NAME` are in the folder `v2`. A file that isn't directly in a `vNUMBER` folder loses to any that is, and that's reported as an `overlap`. So are copies of one file at two paths.
 - An overlap is reported against the file that wins it, and not between two that both lose.
 - A file suits a calendar badly if one of its dates doesn't exist there, and best if it ends on a month's last day. A model is `suspect` if more of its daily and finer files prefer another calendar than prefer the declared one. Whole-year files can't tell the real calendar from the leap-free one.

@@ -18,6 +18,7 @@ pub table Topic | label: Str | is_problem: Bool = true {
   gap           | "gap"
   overlap       | "overlap"
   replaced      | "replaced" | false
+  mixed_stamps  | "mixed stamps"
   no_days       | "no days"  | false
 }
 
@@ -90,11 +91,18 @@ pub fn check(archive: Archive, calendars: Calendars) -> List<Finding> {
     }
   }
 
+  claim every one in archive.all_series {
+    if one.extent() is some(extent) and not one.is_stamped_alike(one.cover(extent)) {
+      any finding in result { finding.topic == :mixed_stamps }
+    }
+  }
+
   var found = doubts(archive, calendars)
   for one in archive.all_series {
     extent = one.extent() else continue
     pieces = one.cover(extent)
     found += gaps(one, pieces) + overlaps(one, pieces)
+    if mixed_stamps(one, pieces) is some(finding) { found.push(finding) }
   }
 
   found
@@ -199,6 +207,23 @@ fn describe_overlap(one: Series, overlap: Overlap) -> Finding {
     detail = "{where_it_is}: {winner.path} is used, but isn't known to be newer than {loser.path}"
     Finding { topic: :overlap, detail }
   }
+}
+
+// A stamp of 00:00 may be for the hours before it or after it, and a name doesn't say which. So
+// files that are stamped differently can't be trusted to fit together.
+pub fn mixed_stamps(one: Series, pieces: [Piece]) -> Finding? {
+  claim (result is none) == one.is_stamped_alike(pieces)
+  claim if result is some(finding) { finding.topic == :mixed_stamps }
+
+  axis = one.axis()
+  winners = pieces.filter_map(piece => piece.source)
+  earliest = one.files[try winners.first()].listed
+  stamping = axis.offset_of(earliest.first)
+  other =
+    try winners.first_where(index => axis.offset_of(one.files[index].listed.first) != stamping)
+  paths = "{earliest.path} and {one.files[other].listed.path}"
+  detail = "{one.id.text()}: {paths} are stamped at different times in their steps"
+  Finding { topic: :mixed_stamps, detail }
 }
 
 pub fn no_days(one: Series) -> Finding {

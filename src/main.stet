@@ -111,6 +111,14 @@ fn write_picks(
     every one in all_series { picks.is_covered(one, period) }
   }
 
+  claim if succeeds and not warnings.any(warning => warning.topic.is_problem) {
+    every one in all_series {
+      any write_rows(_, pick) returned _ {
+        pick.answers(one, period) and pick.is_stamped_alike(one)
+      }
+    }
+  }
+
   claim (old warnings).is_prefix_of(warnings)
 
   var writer = csv.Writer.for_programs(',', line_ending: :lf), incomplete = 0

@@ -106,6 +106,7 @@ pub spec fn is_covered(one: Series, period: Period) -> Bool {
 pub fn Pick.new(one: Series, period: Period) -> Pick {
   claim result.answers(one, period)
   claim if result.is_complete() { is_covered(one, period) }
+  claim result.is_stamped_alike(one) or result.warnings.any(warning => warning.topic.is_problem)
 
   // Nobody is told to read past either end of a file, or to read nothing.
   claim every row in result.rows {
@@ -124,6 +125,7 @@ pub fn Pick.new(one: Series, period: Period) -> Pick {
   pieces = one.cover(wanted)
 
   var warnings = findings.overlaps(one, pieces).filter(finding => finding.topic.is_problem)
+  if findings.mixed_stamps(one, pieces) is some(finding) { warnings.push(finding) }
   if wanted.count() == 0 { warnings.push(findings.no_days(one)) }
   rows = pieces.map(piece => row_for(one, piece))
   prove every step in wanted.start..wanted.end {
