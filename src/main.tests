@@ -234,3 +234,46 @@ test "the stamps of a file that's wholly replaced don't count" with scenarios {
     }
   })
 }
+
+test "a line with other columns is a bad name, unless it has an earlier reason" with scenarios {
+  name = "tas_day_NoLeap_hist_r1_gn_20000101-20001231.nc"
+  lines: List<Text> = [
+    "# from sha256sum, and a catalogue",
+    "9f86d081  ./d/v2/{name}",
+    "CMIP,A,tas,/d/v1/{name}",
+    "9f86d081  {name}",
+    "my data/v1/orog_fx_NoLeap_hist_r1_gn.nc",
+    "total 48",
+    "v2/{name} v1/{name}",
+    "  my%20data/v1/{name}\t",
+  ]
+
+  with_tool(() => {
+    expect run_on("check", lines) == CommandResult {
+      exit_code: 1,
+      stdout: """
+        bad name: 9f86d081  ./d/v2/{name} has a space, a tab or a comma
+        bad name: CMIP,A,tas,/d/v1/{name} has a space, a tab or a comma
+        bad name: 9f86d081  {name} has a space, a tab or a comma
+        bad name: my data/v1/orog_fx_NoLeap_hist_r1_gn.nc has a space, a tab or a comma
+        bad name: total 48 isn't a CMIP6 file name
+        bad name: v2/{name} v1/{name} has more than one file name
+        1 series, 1 usable file, 6 problems
+
+        """,
+    }
+  })
+}
+
+test "pick doesn't print another column as part of a file" with scenarios {
+  older = daily("NoLeap", "20000101-20001231", "d/v1")
+  newer = daily("NoLeap", "20000101-20001231", "d/v2")
+  row = "NoLeap,hist,r1,day,tas,gn,noleap,read,2000-02-01,2000-02-28,28,31,58,{older}"
+  with_tool(() => {
+    expect run_on("pick --from 2000-02 --to 2000-02", ["1024\t{newer}", older]) == CommandResult {
+      exit_code: 1,
+      stdout: "{header}{row}\n",
+      stderr: "bad name: 1024\u{fffd}{newer} has a space, a tab or a comma\n",
+    }
+  })
+}
