@@ -10,6 +10,7 @@ import ./archive { Archive, Listing }
 import ./calendars { Calendars }
 import ./declarations { Declarations }
 import ./findings { Finding }
+import ./names
 import ./periods { Period }
 import ./picks { Pick }
 import ./series { Series }
@@ -105,6 +106,11 @@ fn write_picks(
 
   claim before csv.Writer.write_record<picks.Row>(_, row) {
     any one in all_series, pick: Pick { pick.answers(one, period) and pick.rows.has(row) }
+  } except [add]
+
+  // No row's file has another of the listing's columns in it.
+  claim before csv.Writer.write_record<picks.Row>(_, row) {
+    if row.file is some(path) { names.is_one_column(path) }
   } except [add]
 
   claim if succeeds and result == 0 {

@@ -41,8 +41,15 @@ pub type ListedFile {
   claim is_name_of(last_name(@path), @series, @first, @last)
   claim @revision == revision_in(parent_name(@path))
 
+  claim is_one_column(@path)
+
   // So two files whose names differ only in their dates are in one series.
   claim frequency_of(@series.table_id) == @series.frequency
+
+// The text has nothing in it that could part a listing's columns.
+pub spec fn is_one_column(text: [u8]) -> Bool {
+  every c in text { c != ' ' and c != '\t' and c != ',' }
+}
 
 spec fn last_name(path: [u8]) -> [u8] {
   if path.find_last('/') is some(slash) { path[slash + 1..] } else { path }
@@ -127,7 +134,7 @@ spec fn has_plain_folders(path: [u8]) -> Bool {
 // The path is that of a fixed field, with no dates, or of a climatology.
 pub spec fn has_no_steps(path: [u8]) -> Bool {
   name = last_name(path)
-  if not name.ends_with(".nc") { return false }
+  if not name.ends_with(".nc") or not is_one_column(path) { return false }
 
   parts = name[..name.size - 3].parts('_')
   (parts.size == 6 and parts[1].contains("fx")) or (parts.size == 7 and parts[6].ends_with("-clim"))
