@@ -1,12 +1,12 @@
 # Notes
 
 ## Open questions about the spec
+- **In what order should bad names be printed?** They're sorted, but the owner's example of lines with a space, a tab or a comma has those in the listing's order. So those come first, as listed, and the others follow, sorted. One order for all would be simpler.
 - **Which file names?** The spec gives no form. The program reads CMIP6's, and takes a file's revision from the folder that it's in, such as `v20190624`.
 - **What is a model run?** Here it's a model, an experiment and an ensemble member. So `historical` is never joined to the scenario that continues it, though people often do that by hand.
 - **Who wins an overlap within one revision?** The spec doesn't say. The file that starts first does, then the longer one, then the path that sorts first. It's reported as a problem.
 - **May an older revision fill a hole in a newer one?** Here it may, since only overlaps go to the newest. Neither command calls that a problem, so if a publisher withdrew those steps on purpose, the old file has to come out of the listing. The alternative is to warn, or to call the steps missing.
 - **Is `standard` the real calendar before 1582-10-15?** In the CF conventions it's Julian until then, and Python's calendar isn't. So a daily or finer file that starts earlier is left out and reported, unless its model is declared `proleptic_gregorian`. Missing days before then are counted as Python counts them, and so a Julian leap day such as 1500-02-29 is in no period, and counts toward `suspect`. The alternative is a fourth calendar.
-- **May a listing have other columns,** as those from `ls -l` or `sha256sum` do? Here a folder may have spaces in its name, so they're taken for part of the path, and `pick` prints them in `file` with no warning. The alternative is to refuse a path with a space.
 - **Should an impossible date weigh more toward `suspect`?** Here each file has one vote. So a real-calendar model with a file for each day, declared `noleap`, isn't called suspect: February 28 and 29 cancel out. Its leap days are still reported as left out.
 
 ## Rules that must always hold
@@ -17,10 +17,12 @@
 5. Files from different model runs are never joined into one series.
 6. No file that should have time steps is left out without a word.
 7. Neither command exits with 0 when the files that it chooses for one series are stamped in different ways.
+8. No `file` that `pick` prints has a space, a tab or a comma in it, and no line is refused without a word.
 
 ## Other rules
 - A listing's lines end in LF, CR LF or CR. Blank lines, lines that start with `#` and repeats of a path are skipped in silence. So are fixed fields and climatologies (`-clim`), which have no time steps to cover.
 - A line with several paths is a bad name. So is a path through a folder that's named like a CMIP6 file, with `.nc` and at least five `_`, since it looks the same.
+- A trimmed line with a space, a tab or a comma is a bad name, even if it's a fixed field or a climatology. That's the reason given, unless the line isn't UTF-8, doesn't end in `.nc` or has more than one file name. A finding shows a tab, like any control character, as U+FFFD.
 - The length of a step comes from the table's name. Decadal and sub-hourly tables don't give one, so their files are reported as bad names. So is a file of `Oclim` or `E1hrClimMon` whose name lacks `-clim`.
 - A file is taken to hold every step from its first date through its last.
 - A step that's shorter than a day is the part of the day that its stamp falls in, so 00:00 and 01:30 are one three-hourly step. A missing one is printed by its start. A file's two stamps have to be a whole number of steps apart.

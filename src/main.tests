@@ -59,14 +59,15 @@ const header = "model,experiment,member,table,variable,grid,calendar,status,"
 test "pick reads around a newer revision, and counts by each model's calendar" with scenarios {
   whole = daily("Day360", "19990101-20001230")
   mended = daily("Day360", "20000229-20000230", "v2")
-  real = "a,b/v1/pr_3hr_Real_hist_r1_gn_200002010130-200003312230.nc"
+  name = "pr_3hr_Real_hist_r1_gn_200002010130-200003312230.nc"
+  (real, quoted) = ("a\"b/v1/{name}", "\"a\"\"b/v1/{name}\"")
   with_tool(() => {
     expect run_on("pick --from 2000-02 --to 2000-03", [real, mended, whole]) == CommandResult {
       stdout: header + """
         Day360,hist,r1,day,tas,gn,360_day,read,2000-02-01,2000-02-28,28,390,417,{whole}
         Day360,hist,r1,day,tas,gn,360_day,read,2000-02-29,2000-02-30,2,0,1,{mended}
         Day360,hist,r1,day,tas,gn,360_day,read,2000-03-01,2000-03-30,30,420,449,{whole}
-        Real,hist,r1,3hr,pr,gn,real,read,2000-02-01T01:30,2000-03-31T22:30,480,0,479,"{real}"
+        Real,hist,r1,3hr,pr,gn,real,read,2000-02-01T01:30,2000-03-31T22:30,480,0,479,{quoted}
 
         """,
     }

@@ -102,6 +102,7 @@ spec fn spells(digits: [u8], stamp: Stamp, frequency: Frequency) -> Bool {
 pub table Problem | message: Str {
   not_utf8        | "isn't UTF-8"
   several_names   | "has more than one file name"
+  several_columns | "has a space, a tab or a comma"
   not_cmip6       | "isn't a CMIP6 file name"
   unknown_table   | "has a table whose time step isn't known"
   no_dates        | "has no dates"
@@ -110,6 +111,7 @@ pub table Problem | message: Str {
 }
 
 const name_bytes = ascii_set_where(c => c is 'a'..='z' | 'A'..='Z' | '0'..='9' | '-')
+const column_separators = ascii_set(" \t,")
 
 // Each part is letters, digits and hyphens, and the grid starts with a letter.
 spec fn SeriesId.is_well_formed(self) -> Bool {
@@ -149,10 +151,12 @@ pub fn parse(path: Str) -> ListedFile? {
     }
   }
 
-  // A well-formed name is never refused, unless one of its folders could be another file's name.
+  // A well-formed name is never refused, unless its folders could be other columns or another
+  // file's name.
   claim every id: SeriesId, first: Stamp, last: Stamp {
     if is_name_of(last_name(path), id, first, last)
         and id.is_well_formed()
+        and is_one_column(path)
         and has_plain_folders(path) {
       succeeds and result is not none
     }
@@ -161,6 +165,7 @@ pub fn parse(path: Str) -> ListedFile? {
   (folder, name) = split_path(path)
   stem = name.strip_suffix(".nc") else fail Problem.not_cmip6
   if folder.split('/').any(part => has_file_name(part)) { fail Problem.several_names }
+  if path.bytes.find_in(column_separators) is not none { fail Problem.several_columns }
 
   parts = stem.split('_').list()
   [variable, table_id, model, experiment, member, grid, ..] = parts else fail Problem.not_cmip6

@@ -19,9 +19,9 @@ test "only the folder that a file is in gives its revision" {
   expect file_at(each("", "/", "v2/latest/", "v/", "v2b/", "2/") + name).revision == no_revision
 }
 
-test "a folder may have spaces, underscores or .nc in its name" {
+test "a folder may have underscores or .nc in its name" {
   folder =
-    each("My Data", "tas_Amon_M_historical_r1_gn", "mirror_esgf.nci.org.au", "a_b_c_d_e_f/g.nc")
+    each("My%20Data", "tas_Amon_M_historical_r1_gn", "mirror_esgf.nci.org.au", "a_b_c_d_e_f/g.nc")
   expect file_at("{folder}/v3/tas_Amon_M_historical_r1_gn_185001-185012.nc").revision == 3
 }
 
@@ -52,7 +52,11 @@ test "a bad name is refused, with the reason" {
     ("tas_Amon_M_historical_r1i1p1_185001-185012.nc", :not_cmip6),
     ("tas_Amon_M_historical_r1_gn_x_185001-185012.nc", :not_cmip6),
     ("tas_Amon_M_historical_r1__185001-185012.nc", :not_cmip6),
-    ("1024 tas_Amon_M_historical_r1_gn_185001-185012.nc", :not_cmip6),
+    ("1024 tas_Amon_M_historical_r1_gn_185001-185012.nc", :several_columns),
+    ("My Data/v3/tas_Amon_M_historical_r1_gn_185001-185012.nc", :several_columns),
+    ("a,b/co2_Amon_M_historical_r1_gn_185001-201412-clim.nc", :several_columns),
+    ("1024\tv1/tas_Amon_M_historical_r1_gn.nc", :several_columns),
+    ("v1/tas_Amon_M_historical_r1_gn_185001-185012.nc,1024", :not_cmip6),
     ("tas_Amon_M_historical_r1_gn.nc", :no_dates),
     ("tas_CFsubhr_M_amip_r1_gn_19790101001500-19791231234500.nc", :unknown_table),
     ("tos_Odec_M_historical_r1_gn_1855-2005.nc", :unknown_table),

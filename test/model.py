@@ -25,12 +25,17 @@ REVISIONS = {
     "": None, "v11/latest/": None, "v14/../": None,
 }
 
+COLUMNS = "has a space, a tab or a comma"
 BAD_NAMES = {
     "README": "isn't a CMIP6 file name",
     "v9/tas_day_B_hist_r1_gn.nc": "has no dates",
     "v9/tas_day_B_hist_r1_gn_190001-190012.nc": "has dates that aren't written as its table's are",
     "v9/tas_Amon_B_hist_r1_gn_190001-190013.nc": "has a month, a day or a time that's out of range",
     "v9/tas_Odec_B_hist_r1_gn_1900-1910.nc": "has a table whose time step isn't known",
+    "total 48": "isn't a CMIP6 file name",
+    "9f86d081  v9/tas_day_B_hist_r1_gn_19000101-19001231.nc": COLUMNS,
+    "CMIP,B,/v9/orog_fx_B_hist_r1_gn.nc": COLUMNS,
+    "my data/tas_Odec_B_hist_r1_gn_1900-1910.nc": COLUMNS,
 }
 SKIPPED = ["", "# a comment", "v9/orog_fx_B_hist_r1_gn.nc", "v9/tas_Amon_B_hist_r1_gn_190001-190012-clim.nc"]
 
@@ -129,7 +134,9 @@ class Archive:
 
     def doubts(self):
         lines = [] if self.files_of else ["empty: no file with time steps is listed"]
-        lines += [f"bad name: {name} {BAD_NAMES[name]}" for name in sorted(self.bad_names)]
+        with_columns = [name for name in self.bad_names if BAD_NAMES[name] == COLUMNS]
+        others = sorted(set(self.bad_names) - set(with_columns))
+        lines += [f"bad name: {name} {BAD_NAMES[name]}" for name in with_columns + others]
         for model in sorted({series.model for series in self.files_of} - set(DECLARED)):
             count = sum(len(files) for series, files in self.files_of.items() if series.model == model)
             files = counted(count, "file is", "files are")
@@ -303,6 +310,7 @@ for seed in range(100):
     listing = [file.path for files in archive.files_of.values() for file in files] + archive.bad_names + SKIPPED
     listing += rng.sample(listing, 3)
     rng.shuffle(listing)
+    archive.bad_names.sort(key=listing.index)
     first, last = random_period(rng, archive.era)
     reached.update(compare(["check"], listing, expected_check(archive)))
     reached.update(compare(["pick", "--from", first, "--to", last], listing, expected_pick(archive, first, last)))
