@@ -278,3 +278,31 @@ test "pick doesn't print another column as part of a file" with scenarios {
     }
   })
 }
+
+test "a Julian leap day isn't a sign against a calendar that has it" with scenarios {
+  paths = [
+    daily("P", "15000101-15000229"),
+    daily("S", "15000101-15000229"),
+    daily("T", "15000101-15001230"),
+    daily("U", "15000101-15000228"),
+  ]
+
+  with_tool(() => {
+    declared = "model,calendar\nP,proleptic_gregorian\nS,standard\nT,standard\nU,gregorian\n"
+    write_file("calendars.csv", declared)
+    expect run_on("check", paths) == CommandResult {
+      exit_code: 1,
+      stdout: """
+        suspect: P is declared real, but its files point to 360_day (1 for, 0 against)
+        suspect: T is declared real, but its files point to 360_day (1 for, 0 against)
+        suspect: U is declared real, but its files point to noleap (1 for, 0 against)
+        left out: {paths[0]}: 1500-02-29 isn't in the real calendar
+        left out: {paths[1]}: its model's calendar is Julian before 1582-10-15
+        left out: {paths[2]}: its model's calendar is Julian before 1582-10-15
+        left out: {paths[3]}: its model's calendar is Julian before 1582-10-15
+        4 series, 0 usable files, 7 problems
+
+        """,
+    }
+  })
+}
