@@ -1,10 +1,19 @@
-import ./samples { daily, with_archive }
+import ./archive { Archive, Listing }
+import ./declarations
+import ./samples { daily, sample_calendars }
 
 // `dates` has a word for each daily file.
+fn votes(model: Str, dates: Str, calendars: Calendars) -> List<Vote> {
+  var listing = Listing()
+  for span in dates.words() { listing.add_line(daily(model, span)) }
+
+  declared = declarations.parse(sample_calendars) catch _ { panic("they're valid") }
+  archive = Archive(listing, declared, calendars)
+  rivals(archive.all_series, archive.all_series[0].calendar.kind, calendars)
+}
+
 fn suggested(model: Str, dates: Str) -> List<Kind> {
-  with_archive(dates.words().map(span => daily(model, span)), (archive, calendars) => {
-    rivals(archive.all_series, archive.all_series[0].calendar.kind, calendars).map(won => won.rival)
-  })
+  votes(model, dates, Calendars.load()).map(won => won.rival)
 }
 
 test "files that suit their declaration raise no doubt" {
@@ -34,4 +43,28 @@ test "one odd name neither makes a case nor spoils one" {
 
 test "a date that no calendar has points nowhere" {
   expect suggested(each("Real", "NoLeap", "Day360"), "20000101-20000231").is_empty()
+}
+
+test "no Julian leap day is a sign against the standard calendar" {
+  calendars = Calendars.load()
+  for number in 0..1582 by 4 {
+    year = number.zero_pad(4)
+    for dates in ["{year}0101-{year}0229", "{year}0229-{year}0229", "{year}0229-{year}0315"] {
+      expect votes("Standard", dates, calendars).is_empty()
+    }
+
+    // It outweighs one odd name, as any other leap day does.
+    expect votes("Standard", "{year}0101-{year}0229 {year}0301-{year}1230", calendars).is_empty()
+  }
+}
+
+// The years 2000 to 2003 have the months of any four Julian years.
+test "the standard calendar's votes follow the Julian rule before 1582, and the Gregorian after" {
+  calendars = Calendars.load()
+  (first, last) = (each("0101", "0229", "0230"), each("0228", "0229", "0230", "0315", "1231"))
+  for number in 0..=2100 {
+    (year, like) = (number.zero_pad(4), if number < 1582 { 2000 + number % 4 } else { number })
+    expect votes("Standard", "{year}{first}-{year}{last}", calendars)
+      == votes("Real", "{like}{first}-{like}{last}", calendars)
+  }
 }

@@ -14,7 +14,7 @@ import random
 import subprocess
 
 # Each has a leap rule to get wrong, the end of the Julian calendar, or an end of the range of years.
-ERAS = [range(1899, 1905), range(1999, 2002), range(1582, 1584), range(0, 2), range(9998, 10000)]
+ERAS = [range(1899, 1905), range(1999, 2002), range(1499, 1501), range(1582, 1584), range(0, 2), range(9998, 10000)]
 DECLARED = {"A": "standard", "A-2": "proleptic_gregorian", "B": "noleap", "C": "360_day"}
 CALENDAR_OF = {"A": "real", "A-2": "real", "B": "noleap", "C": "360_day"}
 CALENDARS = ["real", "noleap", "360_day"]
@@ -49,6 +49,8 @@ File = collections.namedtuple("File", "path revision first last offsets")
 def month_length(calendar, year, month):
     if calendar == "360_day":
         return 30
+    if month == 2 and calendar == "standard":
+        return 29 if year < 1582 and year % 4 == 0 else month_length("real", year, month)
     if month == 2:
         return 29 if calendar == "real" and year % 4 == 0 and (year % 100 != 0 or year % 400 == 0) else 28
     return 30 if month in (4, 6, 9, 11) else 31
@@ -89,6 +91,11 @@ def has_days(series):
     return series.table not in ("Oyr", "Amon")
 
 
+def own_calendar(model):
+    """This has the Julian leap days, which count only in the votes."""
+    return "standard" if DECLARED.get(model) == "standard" else CALENDAR_OF.get(model, "real")
+
+
 def fault_of(series, file):
     """Returns why the file is left out, or None if it's usable."""
     calendar = CALENDAR_OF[series.model]
@@ -114,10 +121,10 @@ def suspicion(model, files):
     def beats(one, other):
         return prefer(one, other) > prefer(other, one)
 
-    declared = CALENDAR_OF[model]
-    winners = [calendar for calendar in CALENDARS if beats(calendar, declared)]
+    declared, own = CALENDAR_OF[model], own_calendar(model)
+    winners = [calendar for calendar in CALENDARS if calendar != declared and beats(calendar, own)]
     rivals = " or ".join(
-        f"{rival} ({prefer(rival, declared)} for, {prefer(declared, rival)} against)"
+        f"{rival} ({prefer(rival, own)} for, {prefer(own, rival)} against)"
         for rival in winners
         if not any(beats(other, rival) for other in winners)
     )
@@ -238,7 +245,7 @@ def expected_pick(archive, first, last):
 
 def random_files(rng, era, series, is_sound):
     """A sound series is one file for the whole era, and parts of it in newer revisions."""
-    calendar = CALENDAR_OF.get(series.model, "real")
+    calendar = own_calendar(series.model)
     if not is_sound and rng.random() < 0.25:
         calendar = rng.choice(CALENDARS)  # The declaration may be wrong.
     axis = all_steps(calendar, era, series.table)
@@ -246,6 +253,7 @@ def random_files(rng, era, series, is_sound):
 
     # There are few cuts, so that files often touch or tie.
     cuts = [rng.choice(month_starts) if rng.random() < 0.5 else rng.randrange(len(axis)) for _ in range(4)]
+    cuts += [at for at in month_starts if axis[at][0] == "1500-03-01"] * 4  # After a Julian leap day.
     length = MINUTES.get(series.table, 1)
     folders = ["v8/", "v9/", "v10/"] if is_sound else rng.choices(list(REVISIONS), k=6)
     files = set()
