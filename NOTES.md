@@ -6,7 +6,7 @@
 - **What is a model run?** Here it's a model, an experiment and an ensemble member. So `historical` is never joined to the scenario that continues it, though people often do that by hand.
 - **Who wins an overlap within one revision?** The spec doesn't say. The file that starts first does, then the longer one, then the path that sorts first. It's reported as a problem.
 - **May an older revision fill a hole in a newer one?** Here it may, since only overlaps go to the newest. Neither command calls that a problem, so if a publisher withdrew those steps on purpose, the old file has to come out of the listing. The alternative is to warn, or to call the steps missing.
-- **Is `standard` the real calendar before 1582-10-15?** In the CF conventions it's Julian until then, and Python's calendar isn't. So a daily or finer file that starts earlier is left out and reported, unless its model is declared `proleptic_gregorian`. Missing days before then are counted as Python counts them, and so a Julian leap day such as 1500-02-29 is in no period, and counts toward `suspect`. The alternative is a fourth calendar.
+- **Is `standard` the real calendar before 1582-10-15?** In the CF conventions it's Julian until then, and Python's calendar isn't. So a daily or finer file that starts earlier is left out and reported, unless its model is declared `proleptic_gregorian`. Missing days before then are counted as Python counts them, and so a Julian leap day such as 1500-02-29 is in no period. The alternative is a fourth calendar.
 - **Should an impossible date weigh more toward `suspect`?** Here each file has one vote. So a real-calendar model with a file for each day, declared `noleap`, isn't called suspect: February 28 and 29 cancel out. Its leap days are still reported as left out.
 
 ## Rules that must always hold
@@ -18,6 +18,7 @@
 6. No file that should have time steps is left out without a word.
 7. Neither command exits with 0 when the files that it chooses for one series are stamped in different ways.
 8. No `file` that `pick` prints has a space, a tab or a comma in it, and no line is refused without a word.
+9. A Julian leap day is never a sign against a model that's declared `standard` or `gregorian`.
 
 ## Other rules
 - A listing's lines end in LF, CR LF or CR. Blank lines, lines that start with `#` and repeats of a path are skipped in silence. So are fixed fields and climatologies (`-clim`), which have no time steps to cover.
@@ -30,6 +31,7 @@
 - Revisions are compared as numbers. `v2//NAME` and `v2/./NAME` are in the folder `v2`. A file that isn't directly in a `vNUMBER` folder loses to any that is, and that's reported as an `overlap`. So are copies of one file at two paths.
 - An overlap is reported against the file that wins it, and not between two that both lose.
 - A file suits a calendar badly if one of its dates doesn't exist there, and best if it ends on a month's last day. A model is `suspect` if more of its daily and finer files prefer another calendar than prefer the declared one. Whole-year files can't tell the real calendar from the leap-free one.
+- In those votes, a `standard` or `gregorian` model's own calendar has a February 29 in every fourth year before 1582. Its files that are left out as Julian still vote, and `real` is never its rival.
 - A period's end has to exist in some calendar, but not in every one: `--to 2000-12-31` ends a 360-day year on December 30. If a model's calendar has none of the period, its series get no rows, only a `no days` note, which isn't a problem.
 - A month or a year is picked if any of its days is in the period.
 - `pick` exits with 1 for any bad name, undeclared or suspect model, or file that's left out, even outside the period. An unsettled overlap counts only inside it.

@@ -144,12 +144,12 @@ pub fn doubts(archive: Archive, calendars: Calendars) -> List<Finding> {
 }
 
 fn suspicion(of_one_model: [Series], calendars: Calendars) -> Finding? {
-  (model, declared) = (of_one_model[0].id.run.model[..], of_one_model[0].calendar.kind)
+  (model, declared) = (of_one_model[0].id.run.model[..], of_one_model[0].declaration)
   votes = signs.rivals(of_one_model, declared, calendars)
   if votes.is_empty() { return none }
 
   rivals = votes.map(vote => "{vote.rival.title} ({vote.better} for, {vote.worse} against)")
-  detail = "{model} is declared {declared.title}, but its files point to {rivals.join(" or ")}"
+  detail = "{model} is declared {declared.kind.title}, but its files point to {rivals.join(" or ")}"
   Finding { topic: :suspect, detail }
 }
 

@@ -14,6 +14,7 @@ pub data LeftOut { listed: ListedFile, reason: Reason }
 // `files` is in the order that settles a tie: earliest start, then longest, then by path.
 pub type Series {
   pub readonly id: SeriesId,
+  pub readonly declaration: Declaration,
   pub readonly calendar: read Calendar,
   pub readonly files: List<File>,
   pub readonly left_out: List<LeftOut>,
@@ -91,7 +92,7 @@ pub fn Series.new(
 
   files.sort_by(file => (file.span.start, -file.span.end, file.listed.path[..]))
   left_out.sort_by(file => file.listed.path[..])
-  Series { id, calendar, files, left_out }
+  Series { id, declaration, calendar, files, left_out }
 }
 
 fn judge(listed: ListedFile, calendar: Calendar, declaration: Declaration) -> Span {

@@ -9,7 +9,7 @@ fn votes(model: Str, dates: Str, calendars: Calendars) -> List<Vote> {
 
   declared = declarations.parse(sample_calendars) catch _ { panic("they're valid") }
   archive = Archive(listing, declared, calendars)
-  rivals(archive.all_series, archive.all_series[0].calendar.kind, calendars)
+  rivals(archive.all_series, archive.all_series[0].declaration, calendars)
 }
 
 fn suggested(model: Str, dates: Str) -> List<Kind> {
