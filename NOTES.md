@@ -2,12 +2,6 @@
 
 ## Open questions about the spec
 - **In what order should bad names be printed?** They're sorted, but the owner's example of lines with a space, a tab or a comma has those in the listing's order. So those come first, as listed, and the others follow, sorted. One order for all would be simpler.
-- **Which file names?** The spec gives no form. The program reads CMIP6's, and takes a file's revision from the folder that it's in, such as `v20190624`.
-- **What is a model run?** Here it's a model, an experiment and an ensemble member. So `historical` is never joined to the scenario that continues it, though people often do that by hand.
-- **Who wins an overlap within one revision?** The spec doesn't say. The file that starts first does, then the longer one, then the path that sorts first. It's reported as a problem.
-- **May an older revision fill a hole in a newer one?** Here it may, since only overlaps go to the newest. Neither command calls that a problem, so if a publisher withdrew those steps on purpose, the old file has to come out of the listing. The alternative is to warn, or to call the steps missing.
-- **Is `standard` the real calendar before 1582-10-15?** In the CF conventions it's Julian until then, and Python's calendar isn't. So a daily or finer file that starts earlier is left out and reported, unless its model is declared `proleptic_gregorian`. Missing days before then are counted as Python counts them, and so a Julian leap day such as 1500-02-29 is in no period. The alternative is a fourth calendar.
-- **Should an impossible date weigh more toward `suspect`?** Here each file has one vote. So a real-calendar model with a file for each day, declared `noleap`, isn't called suspect: February 28 and 29 cancel out. Its leap days are still reported as left out.
 
 ## Rules that must always hold
 1. Each covered time step comes from exactly one file, and that file holds it.
@@ -21,6 +15,8 @@
 9. A Julian leap day is never a sign against a model that's declared `standard` or `gregorian`.
 
 ## Other rules
+- File names are CMIP6's, and a file's revision comes from the folder that it's in, such as `v20190624`.
+- A model run is a model, an experiment and an ensemble member. So `historical` is never joined to the scenario that continues it.
 - A listing's lines end in LF, CR LF or CR. Blank lines, lines that start with `#` and repeats of a path are skipped in silence. So are fixed fields and climatologies (`-clim`), which have no time steps to cover.
 - A line with several paths is a bad name. So is a path through a folder that's named like a CMIP6 file, with `.nc` and at least five `_`, since it looks the same.
 - A trimmed line with a space, a tab or a comma is a bad name, even if it's a fixed field or a climatology. That's the reason given, unless the line isn't UTF-8, doesn't end in `.nc` or has more than one file name. A finding shows a tab, like any control character, as U+FFFD.
@@ -29,8 +25,12 @@
 - A step that's shorter than a day is the part of the day that its stamp falls in, so 00:00 and 01:30 are one three-hourly step. A missing one is printed by its start. A file's two stamps have to be a whole number of steps apart.
 - A file's stamping is how many minutes into its step its first time falls. Only files that win a step are compared: anywhere in the series for `check`, and inside the period for `pick`. A series gets at most one `mixed stamps` line, after its `gap`, `overlap` and `replaced` lines. It names the file that wins the earliest step, and the one that wins the earliest step that's stamped otherwise.
 - Revisions are compared as numbers. `v2//NAME` and `v2/./NAME` are in the folder `v2`. A file that isn't directly in a `vNUMBER` folder loses to any that is, and that's reported as an `overlap`. So are copies of one file at two paths.
+- Within one revision, the file that starts first wins an overlap, then the longer one, then the path that sorts first. It's reported as a problem.
+- An older revision may fill a hole in a newer one, and that isn't a problem. If a publisher withdrew those steps on purpose, the old file has to come out of the listing.
 - An overlap is reported against the file that wins it, and not between two that both lose.
+- `standard` and `gregorian` are Julian before 1582-10-15, and Python's calendar isn't. So such a model's daily or finer file that starts earlier is left out and reported. Periods and missing days before then are counted as Python counts them, so a Julian leap day such as 1500-02-29 is in no period.
 - A file suits a calendar badly if one of its dates doesn't exist there, and best if it ends on a month's last day. A model is `suspect` if more of its daily and finer files prefer another calendar than prefer the declared one. Whole-year files can't tell the real calendar from the leap-free one.
+- Each file has one vote, even if its date is impossible. So a real-calendar model with a file for each day, declared `noleap`, isn't suspect: February 28 and 29 cancel out. Its leap days are still reported as left out.
 - In those votes, a `standard` or `gregorian` model's own calendar has a February 29 in every fourth year before 1582. Its files that are left out as Julian still vote, and `real` is never its rival.
 - A period's end has to exist in some calendar, but not in every one: `--to 2000-12-31` ends a 360-day year on December 30. If a model's calendar has none of the period, its series get no rows, only a `no days` note, which isn't a problem.
 - A month or a year is picked if any of its days is in the period.
