@@ -1,7 +1,8 @@
 # Notes
 
 ## Open questions about the spec
-- **In what order should bad names be printed?** They're sorted, but the owner's example of lines with a space, a tab or a comma has those in the listing's order. So those come first, as listed, and the others follow, sorted. One order for all would be simpler.
+- **Should `ensemble` compare stamps across two needs of one series?** The ticket judges each need by its own period, as two runs of `pick` would. So a series that's stamped 01:30 in 2000 and 00:00 in 2001 fails a need for 2000 to 2001, but meets one need for 2000 and another for 2001, with exit code 0. Someone who joins those rows may read three hours twice. Rule 7 was given for `check` and `pick`, and could be widened to a member's whole output.
+- **Should a need be able to name a fixed field, such as `fx` `areacella`, or a climatology?** Those have no series, so such a need is never met. Its reason is `isn't listed`, even if the file is in the listing.
 
 ## Rules that must always hold
 1. Each covered time step comes from exactly one file, and that file holds it.
@@ -10,9 +11,12 @@
 4. Dates are judged only by their own model's calendar.
 5. Files from different model runs are never joined into one series.
 6. No file that should have time steps is left out without a word.
-7. Neither command exits with 0 when the files that it chooses for one series are stamped in different ways.
-8. No `file` that `pick` prints has a space, a tab or a comma in it, and no line is refused without a word.
+7. Neither `check` nor `pick` exits with 0 when the files that it chooses for one series are stamped in different ways. `ensemble` never prints such files for one need.
+8. No `file` that `pick` or `ensemble` prints has a space, a tab or a comma in it, and no line is refused without a word.
 9. A Julian leap day is never a sign against a model that's declared `standard` or `gregorian`.
+10. `ensemble` prints a member with every step of every need, or not at all, and each need's rows come from one series of that member.
+11. No complete member is left out, except by `--members`.
+12. A member's variable in one table never changes grid between needs.
 
 ## Other rules
 - File names are CMIP6's, and a file's revision comes from the folder that it's in, such as `v20190624`.
@@ -20,6 +24,7 @@
 - A listing's lines end in LF, CR LF or CR. Blank lines, lines that start with `#` and repeats of a path are skipped in silence. So are fixed fields and climatologies (`-clim`), which have no time steps to cover.
 - A line with several paths is a bad name. So is a path through a folder that's named like a CMIP6 file, with `.nc` and at least five `_`, since it looks the same.
 - A trimmed line with a space, a tab or a comma is a bad name, even if it's a fixed field or a climatology. That's the reason given, unless the line isn't UTF-8, doesn't end in `.nc` or has more than one file name. A finding shows a tab, like any control character, as U+FFFD.
+- Bad names are sorted all together, whatever their reasons.
 - The length of a step comes from the table's name. Decadal and sub-hourly tables don't give one, so their files are reported as bad names. So is a file of `Oclim` or `E1hrClimMon` whose name lacks `-clim`.
 - A file is taken to hold every step from its first date through its last.
 - A step that's shorter than a day is the part of the day that its stamp falls in, so 00:00 and 01:30 are one three-hourly step. A missing one is printed by its start. A file's two stamps have to be a whole number of steps apart.
@@ -36,3 +41,8 @@
 - A month or a year is picked if any of its days is in the period.
 - `pick` exits with 1 for any bad name, undeclared or suspect model, or file that's left out, even outside the period. An unsettled overlap counts only inside it.
 - An unknown calendar, such as `julian`, or two different ones for a model, stops the command with 2.
+- The needs file's columns are found as the calendars file's are: in any order and any case, with spaces trimmed and other columns ignored. Its values are trimmed, and names then match exactly.
+- `--members` is written in digits alone, and may be of any size.
+- Labels such as `r2i1p1f1` are ordered by their four numbers, of any size, and other labels follow them. Text order settles the rest, so `r01i1p1f1` is just before `r1i1p1f1`.
+- A member that's passed over is reported at the first need that can't be met together with those above it. The reason is the first that's true of its series for that need: `isn't listed` (none, not even of left-out files), `changes grid` (one meets the need alone), `has no days`, `has mixed stamps` (one has every step), or `lacks N steps` (the fewest that any lacks).
+- `ensemble`'s standard error has `pick`'s lines about the whole listing, then the `overlap` lines of the rows that were printed, then the `passed over` lines, and last any `no member meets every need`. An overlap that's in two needs' rows is given for each.
