@@ -55,7 +55,7 @@ pub fn Listing.add_line(edit self, line: [u8]) {
   if take parsed is some(file) { @by_series.get_or_insert(file.series, []).push(file) }
 }
 
-// Only the order of `bad_lines` depends on the order of the listings' lines.
+// Nothing here depends on the order of the listings' lines.
 pub data Archive {
   all_series: List<Series>,    // A model's series are next to each other.
   undeclared: Map<Text, Int>,  // How many files each model with no calendar has.
@@ -122,10 +122,5 @@ pub fn Archive.new(
     }
   }
 
-  // Lines with other columns come first, and stay in the order that they were listed in.
-  bad_lines = listing.bad_lines.sorted_by(line => {
-    if line.problem == :several_columns { "" } else { line.text[..] }
-  })
-
-  Archive { all_series, undeclared, bad_lines }
+  Archive { all_series, undeclared, bad_lines: listing.bad_lines.sorted_by(line => line.text[..]) }
 }

@@ -254,8 +254,8 @@ test "a line with other columns is a bad name, unless it has an earlier reason" 
       exit_code: 1,
       stdout: """
         bad name: 9f86d081  ./d/v2/{name} has a space, a tab or a comma
-        bad name: CMIP,A,tas,/d/v1/{name} has a space, a tab or a comma
         bad name: 9f86d081  {name} has a space, a tab or a comma
+        bad name: CMIP,A,tas,/d/v1/{name} has a space, a tab or a comma
         bad name: my data/v1/orog_fx_NoLeap_hist_r1_gn.nc has a space, a tab or a comma
         bad name: total 48 isn't a CMIP6 file name
         bad name: v2/{name} v1/{name} has more than one file name

@@ -141,9 +141,7 @@ class Archive:
 
     def doubts(self):
         lines = [] if self.files_of else ["empty: no file with time steps is listed"]
-        with_columns = [name for name in self.bad_names if BAD_NAMES[name] == COLUMNS]
-        others = sorted(set(self.bad_names) - set(with_columns))
-        lines += [f"bad name: {name} {BAD_NAMES[name]}" for name in with_columns + others]
+        lines += [f"bad name: {name} {BAD_NAMES[name]}" for name in sorted(self.bad_names)]
         for model in sorted({series.model for series in self.files_of} - set(DECLARED)):
             count = sum(len(files) for series, files in self.files_of.items() if series.model == model)
             files = counted(count, "file is", "files are")
@@ -318,7 +316,6 @@ for seed in range(100):
     listing = [file.path for files in archive.files_of.values() for file in files] + archive.bad_names + SKIPPED
     listing += rng.sample(listing, 3)
     rng.shuffle(listing)
-    archive.bad_names.sort(key=listing.index)
     first, last = random_period(rng, archive.era)
     reached.update(compare(["check"], listing, expected_check(archive)))
     reached.update(compare(["pick", "--from", first, "--to", last], listing, expected_pick(archive, first, last)))
