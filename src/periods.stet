@@ -7,20 +7,21 @@ pub data Period { first: Date, last: Date }
 
 pub data Invalid { message: Text }
 
-// Each end is a year, a month or a day, and the period has the whole of both.
-pub fn parse(from: Str, to: Str, calendars: Calendars) -> Period {
-  first = parse_end("--from", from, calendars).first
-  last = parse_end("--to", to, calendars).last
-  if first > last { fail Invalid { message: "--from is after --to" } }
+// Each end is a year, a month or a day, and the period has the whole of both. A message calls
+// the ends `from` and `to`, after the prefix.
+pub fn parse(from: Str, to: Str, calendars: Calendars, prefix: Str = "--") -> Period {
+  first = parse_end("{prefix}from", from, calendars).first
+  last = parse_end("{prefix}to", to, calendars).last
+  if first > last { fail Invalid { message: "{prefix}from is after {prefix}to" } }
   Period { first, last }
 }
 
-fn parse_end(option: Str, text: Str, calendars: Calendars) -> Period {
+fn parse_end(name: Str, text: Str, calendars: Calendars) -> Period {
   period = read_period(text)
-    else fail Invalid { message: "{option} must be like 1990, 1990-06 or 1990-06-15" }
+    else fail Invalid { message: "{name} must be like 1990, 1990-06 or 1990-06-15" }
 
   if not Kind.all.any(kind => calendars.of(kind).has(period.first)) {
-    fail Invalid { message: "{option} {text} isn't in any calendar" }
+    fail Invalid { message: "{name} {text} isn't in any calendar" }
   }
 
   period

@@ -1,0 +1,25 @@
+// Reads the CSV that says what a study needs of each ensemble member.
+import ./calendars { Calendars }
+import ./periods { Period }
+import ./sheets { Invalid, invalid_line }
+
+pub data Need { experiment: Text, table_id: Text, variable: Text, period: Period }
+
+const columns: [Str; 5] = ["experiment", "table", "variable", "from", "to"]
+
+// Returns the needs in the file's order, with any repeats.
+pub fn parse(text: Str, calendars: Calendars) -> List<Need> {
+  var needs = List<Need>()
+  sheets.each_row(text, columns, (line, values) => {
+    if values.find("") is some(at) { fail invalid_line(line, "the column {columns[at]} is empty") }
+
+    period = periods.parse(values[3], values[4], calendars, prefix: "") catch e {
+      fail invalid_line(line, e.message)
+    }
+
+    needs.push(Need { experiment: values[0], table_id: values[1], variable: values[2], period })
+  })
+
+  if needs.is_empty() { fail Invalid { message: "there are no needs" } }
+  needs
+}
