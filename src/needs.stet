@@ -1,9 +1,15 @@
 // Reads the CSV that says what a study needs of each ensemble member.
 import ./calendars { Calendars }
+import ./names { SeriesId }
 import ./periods { Period }
 import ./sheets { Invalid, invalid_line }
 
 pub data Need { experiment: Text, table_id: Text, variable: Text, period: Period }
+
+// Whether the series has the need's experiment, table and variable.
+pub fn Need.asks_for(self, id: SeriesId) -> Bool {
+  id.variable == @variable and id.table_id == @table_id and id.run.experiment == @experiment
+}
 
 const columns: [Str; 5] = ["experiment", "table", "variable", "from", "to"]
 
