@@ -9,7 +9,7 @@ import ./series { Reason, Series }
 import ./signs
 import ./spans { Span }
 
-pub table Topic | label: Str | is_problem: Bool = true {
+pub table Topic | label: Str    | is_problem: Bool = true {
   empty         | "empty"
   bad_name      | "bad name"
   undeclared    | "undeclared"
@@ -17,9 +17,10 @@ pub table Topic | label: Str | is_problem: Bool = true {
   left_out      | "left out"
   gap           | "gap"
   overlap       | "overlap"
-  replaced      | "replaced" | false
+  replaced      | "replaced"    | false
   mixed_stamps  | "mixed stamps"
-  no_days       | "no days"  | false
+  no_days       | "no days"     | false
+  passed_over   | "passed over" | false
 }
 
 pub data Finding { topic: Topic, detail: Text }

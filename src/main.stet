@@ -1,5 +1,6 @@
 // modelcal check --calendars FILE LISTING...
 // modelcal pick --calendars FILE --from DATE --to DATE LISTING...
+// modelcal ensemble --calendars FILE --needs FILE [--members N] LISTING...
 //
 // Reads the declarations and the listings, and prints what the other modules make of them.
 import cli
@@ -9,11 +10,14 @@ import system
 import ./archive { Archive, Listing }
 import ./calendars { Calendars }
 import ./declarations { Declarations }
+import ./ensembles { Ensemble }
 import ./findings { Finding }
 import ./names
+import ./needs { Need }
 import ./periods { Period }
 import ./picks { Pick }
 import ./series { Series }
+import ./sheets
 
 // Checks the dates in climate model file names, each by its own model's calendar.
 data Options {
@@ -22,25 +26,38 @@ data Options {
 }
 
 type Command =
-  | check(listings: Listings)         // report bad dates, gaps, overlaps and doubtful calendars
-  | pick(listings: Listings, Wanted)  // print the files and time steps to read, as CSV
+  | check(listings: Listings)            // report bad dates, gaps, overlaps and doubtful calendars
+  | pick(listings: Listings, Wanted)     // print the files and time steps to read, as CSV
+  | ensemble(listings: Listings, Study)  // print the same for the members that meet every need
 
 data Wanted {
   from: Text,  // the first year, month or day, such as 1990, 1990-06 or 1990-06-15
   to: Text,    // the last year, month or day
 }
 
+data Study {
+  needs: cli.File,  // a CSV with the columns experiment, table, variable, from and to
+  members: Text?,   // take only each model's first N complete members
+}
+
 type Listings = List<cli.FileOrDash> where it.size > 0
 
 Options is cli.Cli { calendars as "-c --calendars FILE", command as "COMMAND" }
 Wanted is cli.Cli { from as "--from DATE", to as "--to DATE" }
+Study is cli.Cli { needs as "--needs FILE", members as "--members N" }
 
 // Each holds the message for the user.
 type Failure = bad_input(Text) | lost_output(Text)
 
-fn read_declarations(file: cli.File) -> Declarations {
+fn read_sheet<T: Owned>(file: cli.File, parse: fn(Str) -> T fails sheets.Invalid) -> T {
   text = io.read_text(file.path()) catch e { fail Failure.bad_input("{e.unquoted()}") }
-  declarations.parse(text) catch e { fail Failure.bad_input("{file.text()}: {e.message}") }
+  parse(text) catch e { fail Failure.bad_input("{file.text()}: {e.message}") }
+}
+
+// A number that's too large for a Size is more than any model's members, as the largest Size is.
+fn read_member_limit(text: Str) -> Size {
+  if text.parse_size_clamped() is some(limit) and limit > 0 { return limit }
+  fail Failure.bad_input("--members must be a whole number above 0")
 }
 
 fn read_listings(files: [cli.FileOrDash]) -> Listing {
@@ -80,6 +97,12 @@ fn print_check(archive: Archive, calendars: Calendars) -> Bool {
   })
 
   problems == 0
+}
+
+fn start_rows() -> csv.Writer {
+  var writer = csv.Writer.for_programs(',', line_ending: :lf)
+  writer.write_header<picks.Row>()
+  writer
 }
 
 fn write_rows(edit writer: csv.Writer, pick: Pick) {
@@ -127,8 +150,7 @@ fn write_picks(
 
   claim (old warnings).is_prefix_of(warnings)
 
-  var writer = csv.Writer.for_programs(',', line_ending: :lf), incomplete = 0
-  writer.write_header<picks.Row>()
+  var writer = start_rows(), incomplete = 0
   add(writer.take_text())
   for one in all_series {
     pick = Pick(one, period)
@@ -171,10 +193,44 @@ fn print_pick(archive: Archive, calendars: Calendars, period: Period) -> Bool {
   incomplete == 0 and not warnings.any(warning => warning.topic.is_problem)
 }
 
-fn run(options: Options) -> Bool {
-  claim if succeeds and result { print_check returned true or print_pick returned true }
+// Passes the CSV to `add`.
+fn write_ensemble(
+  ensemble: Ensemble,
+  wanted: [Need],
+  edit warnings: List<Finding>,
+  add: fn([u8]) fails io.Error,
+) {
+  var writer = start_rows()
+  add(writer.take_text())
+  for choice in ensemble.chosen {
+    for at, need in wanted {
+      pick = Pick(choice.series[at], need.period)
+      write_rows(edit writer, pick)
+      add(writer.take_text())
+      warnings += pick.warnings
+    }
+  }
+}
 
-  declared = read_declarations(options.calendars)
+// Returns whether a member was chosen, with nothing in doubt.
+fn print_ensemble(archive: Archive, calendars: Calendars, wanted: [Need], limit: Size?) -> Bool {
+  ensemble = Ensemble(archive.all_series, wanted, limit)
+  var warnings = findings.doubts(archive, calendars)
+  io.with_stdout(add => write_ensemble(ensemble, wanted, edit warnings, add))
+
+  for warning in warnings { io.print_error(warning.line()) }
+  for passed in ensemble.passed_over { io.print_error(passed.finding().line()) }
+  if ensemble.chosen.is_empty() { io.print_error("no member meets every need") }
+
+  not ensemble.chosen.is_empty() and not warnings.any(warning => warning.topic.is_problem)
+}
+
+fn run(options: Options) -> Bool {
+  claim if succeeds and result {
+    print_check returned true or print_pick returned true or print_ensemble returned true
+  }
+
+  declared = read_sheet(options.calendars, declarations.parse)
   calendars = Calendars.load()
   match options.command {
     :check(listings) =>
@@ -185,6 +241,12 @@ fn run(options: Options) -> Bool {
       }
 
       print_pick(Archive(read_listings(listings), declared, calendars), calendars, period)
+    }
+    :ensemble(listings, study) => {
+      limit = study.members.map(text => read_member_limit(text))
+      wanted = read_sheet(study.needs, text => needs.parse(text, calendars))
+      archive = Archive(read_listings(listings), declared, calendars)
+      print_ensemble(archive, calendars, wanted, limit)
     }
   } catch io.Error(e) {
     fail Failure.lost_output("the output is incomplete: {e.text()}")

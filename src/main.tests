@@ -306,3 +306,214 @@ test "a Julian leap day isn't a sign against a calendar that has it" with scenar
     }
   })
 }
+
+const need_columns = "experiment,table,variable,from,to\n"
+
+fn run_ensemble(declared: Str, study: Str, paths: [Text], options: Str = "") -> CommandResult {
+  write_file("calendars.csv", "model,calendar\n{declared}")
+  write_file("needs.csv", study)
+  run_on("ensemble --needs needs.csv {options}".trim(), paths)
+}
+
+test "ensemble takes each model's first complete member" with scenarios {
+  study = need_columns + """
+    historical,Amon,tas,1995,2014
+    historical,Amon,pr,1995,2014
+    ssp585,Amon,tas,2015,2100
+    ssp585,Amon,pr,2015,2100
+    """
+
+  var paths = List<Text>(), rows = ""
+  for (model, label) in [
+    ("B", "r1i1p1f2"),
+    ("A", "r10i1p1f1"),
+    ("A", "r1i1p1f1"),
+    ("A", "r2i1p1f1"),
+  ] {
+    for variable in ["tas", "pr"] {
+      paths.push("v1/{variable}_Amon_{model}_historical_{label}_gn_185001-201412.nc")
+      paths.push("v1/{variable}_Amon_{model}_ssp585_{label}_gn_201501-210012.nc")
+    }
+  }
+
+  paths.retain(path => not path.contains("pr_Amon_A_ssp585_r1i1p1f1"))
+  paths.push("mirror/v1/tas_Amon_A_historical_r10i1p1f1_gn_185001-201412.nc")
+  paths.push("v1/psl_Amon_A_historical_r2i1p1f1_gn_185001-201412.nc")
+
+  for (model, label, calendar) in [("A", "r2i1p1f1", "noleap"), ("B", "r1i1p1f2", "360_day")] {
+    for (experiment, steps, dates) in [
+      ("historical", "1995-01,2014-12,240,1740,1979", "185001-201412"),
+      ("ssp585", "2015-01,2100-12,1032,0,1031", "201501-210012"),
+    ] {
+      for variable in ["tas", "pr"] {
+        rows.add("{model},{experiment},{label},Amon,{variable},gn,{calendar},read,{steps},")
+        rows.add("v1/{variable}_Amon_{model}_{experiment}_{label}_gn_{dates}.nc\n")
+      }
+    }
+  }
+
+  with_tool(() => {
+    expect run_ensemble("A,noleap\nB,360_day", study, paths, "--members 1") == CommandResult {
+      stdout: header + rows,
+      stderr: "passed over: A r1i1p1f1: ssp585 Amon pr isn't listed\n",
+    }
+  })
+}
+
+test "ensemble prints members by their numbers, and each need's own rows" with scenarios {
+  study = """
+    From, To ,variable,table,experiment,note
+    2001, 2001 ,tas,Amon,historical,late
+    2000-06-15,2001-01,tas,Amon,historical,early
+    """
+
+  var paths = List<Text>(), rows = ""
+  for label in [
+    "r1i1p1f2", "r1i1p1f10", "r1i2p1f1", "r2i1p1f1", "r10i1p1f1", "r1i1p1", "s1960-r1i1p1f1",
+  ] {
+    path = "v1/tas_Amon_A_historical_{label}_gn_200001-200112.nc"
+    paths.insert(0, path)
+    rows.add("A,historical,{label},Amon,tas,gn,noleap,read,2001-01,2001-12,12,12,23,{path}\n")
+    rows.add("A,historical,{label},Amon,tas,gn,noleap,read,2000-06,2001-01,8,5,12,{path}\n")
+  }
+
+  with_tool(() => {
+    options = each("", "--members 7", "--members {"9".repeat(30)}")
+    expect run_ensemble("A,noleap", study, paths, options)
+      == CommandResult { stdout: header + rows }
+  })
+}
+
+test "ensemble keeps a variable on one grid" with scenarios {
+  study = need_columns
+    + "historical,Omon,tos,2014,2014\nhistorical,Amon,tas,2014,2014\nssp585,Omon,tos,2015,2015\n"
+
+  var paths = List<Text>(), rows = ""
+  for (label, past, future) in [
+    ("r1i1p1f1", "gn gr1 gr", "gr1 gr"),
+    ("r2i1p1f1", "gn", "gr"),
+    ("r3i1p1f1", "gm gn", "gm gn"),
+  ] {
+    paths += past.words().map(grid => "v1/tos_Omon_A_historical_{label}_{grid}_201401-201412.nc")
+    paths += future.words().map(grid => "v1/tos_Omon_A_ssp585_{label}_{grid}_201501-201512.nc")
+    paths.push("v1/tas_Amon_A_historical_{label}_gr2_201401-201412.nc")
+  }
+
+  for (label, grid) in [("r1i1p1f1", "gr"), ("r3i1p1f1", "gn")] {
+    rows.add("A,historical,{label},Omon,tos,{grid},real,read,2014-01,2014-12,12,0,11,")
+    rows.add("v1/tos_Omon_A_historical_{label}_{grid}_201401-201412.nc\n")
+    rows.add("A,historical,{label},Amon,tas,gr2,real,read,2014-01,2014-12,12,0,11,")
+    rows.add("v1/tas_Amon_A_historical_{label}_gr2_201401-201412.nc\n")
+    rows.add("A,ssp585,{label},Omon,tos,{grid},real,read,2015-01,2015-12,12,0,11,")
+    rows.add("v1/tos_Omon_A_ssp585_{label}_{grid}_201501-201512.nc\n")
+  }
+
+  with_tool(() => {
+    expect run_ensemble("A,gregorian", study, paths) == CommandResult {
+      stdout: header + rows,
+      stderr: "passed over: A r2i1p1f1: ssp585 Omon tos changes grid\n",
+    }
+  })
+}
+
+test "ensemble counts a need's days by each model's calendar" with scenarios {
+  study = need_columns + "historical,day,pr,2000-01-01,2000-12-31\n"
+  paths: List<Text> = [
+    "v1/pr_day_U_historical_r1i1p1f1_gn_19990101-20001230.nc",
+    "v2/pr_day_U_historical_r1i1p1f1_gn_20000201-20000230.nc",
+    "v1/pr_day_N_historical_r1i1p1f1_gn_20000101-20001231.nc",
+    "v1/pr_day_R_historical_r1i1p1f1_gn_20000101-20000131.nc",
+    "v1/pr_day_R_historical_r1i1p1f1_gr_20000101-20000131.nc",
+    "v1/pr_day_R_historical_r1i1p1f1_gr_20000301-20001231.nc",
+  ]
+
+  run = "historical,r1i1p1f1,day,pr,gn"
+  with_tool(() => {
+    expect run_ensemble("U,360_day\nN,noleap\nR,real", study, paths) == CommandResult {
+      stdout: header + """
+        N,{run},noleap,read,2000-01-01,2000-12-31,365,0,364,{paths[2]}
+        U,{run},360_day,read,2000-01-01,2000-01-30,30,360,389,{paths[0]}
+        U,{run},360_day,read,2000-02-01,2000-02-30,30,0,29,{paths[1]}
+        U,{run},360_day,read,2000-03-01,2000-12-30,300,420,719,{paths[0]}
+
+        """,
+      stderr: "passed over: R r1i1p1f1: historical day pr lacks 29 steps\n",
+    }
+  })
+}
+
+test "ensemble exits with 1 if it chooses nobody" with scenarios {
+  study = need_columns + "historical,3hr,pr,2000,2001\n"
+  paths: List<Text> = [
+    "v1/pr_3hr_A_historical_r1i1p1f1_gn_200001010130-200012312230.nc",
+    "v1/pr_3hr_A_historical_r1i1p1f1_gn_200101010000-200112312100.nc",
+  ]
+
+  with_tool(() => {
+    expect run_ensemble("A,noleap", study, paths) == CommandResult {
+      exit_code: 1,
+      stdout: header,
+      stderr: """
+        passed over: A r1i1p1f1: historical 3hr pr has mixed stamps
+        no member meets every need
+
+        """,
+    }
+  })
+}
+
+test "ensemble can choose a series with an unsettled overlap" with scenarios {
+  study = need_columns + "historical,Amon,tas,2000,2000\n"
+  first = "v1/tas_Amon_A_historical_r1i1p1f1_gn_200001-200012.nc"
+  paths = ["b/{first}", "a/{first}", "v1/tas_Amon_A_historical_r2i1p1f1_gn_200001-200012.nc"]
+  row = "A,historical,r1i1p1f1,Amon,tas,gn,noleap,read,2000-01,2000-12,12,0,11,a/{first}"
+  place = "A historical r1i1p1f1 Amon tas gn, 2000-01 to 2000-12 (12 steps)"
+  with_tool(() => {
+    expect run_ensemble("A,noleap", study, paths, "--members 1") == CommandResult {
+      exit_code: 1,
+      stdout: "{header}{row}\n",
+      stderr: "overlap: {place}: a/{first} is used, but isn't known to be newer than b/{first}\n",
+    }
+  })
+}
+
+test "ensemble reports the listing's problems, and then who was passed over" with scenarios {
+  study = need_columns + "historical,day,pr,2000-02-29,2000-02-30\n"
+  paths: List<Text> = [
+    "v1/pr_day_U_historical_r1i1p1f1_gn_20000101-20001230.nc",
+    "v1/pr_day_N_historical_r1i1p1f1_gn_20000101-20001231.nc",
+    "v1/pr_day_U_historical_r2i1p1f1_gn_20001230-20000101.nc",
+  ]
+
+  row = "U,historical,r1i1p1f1,day,pr,gn,360_day,read,2000-02-29,2000-02-30,2,58,59,{paths[0]}"
+  with_tool(() => {
+    expect run_ensemble("U,360_day\nN,noleap", study, paths, each("", "--members 1"))
+      == CommandResult {
+        exit_code: 1,
+        stdout: "{header}{row}\n",
+        stderr: """
+          left out: {paths[2]}: it ends before it starts
+          passed over: N r1i1p1f1: historical day pr has no days
+          passed over: U r2i1p1f1: historical day pr lacks 2 steps
+
+          """,
+      }
+  })
+}
+
+test "bad needs or a bad number of members end ensemble with 2" with scenarios {
+  study = need_columns + "historical,Amon,tas,2000,2000\n"
+  paths: List<Text> = ["a/v1/tas_Amon_A_historical_r1i1p1f1_gn_200001-200012.nc"]
+  with_tool(() => {
+    expect run_ensemble("A,noleap", study + "ssp585,Amon,tas,2100,2015\n", paths)
+      == CommandResult { exit_code: 2, stderr: "modelcal: needs.csv: line 3: from is after to\n" }
+    expect run_on("ensemble --needs x", paths)
+      == CommandResult { exit_code: 2, stderr: "modelcal: x: no such file or folder\n" }
+
+    options = "--members={each("0", "00", "-1", "1.5", "all", "")}"
+    expect run_ensemble("A,noleap", study, paths, options) == CommandResult {
+      exit_code: 2,
+      stderr: "modelcal: --members must be a whole number above 0\n",
+    }
+  })
+}
