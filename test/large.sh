@@ -1,5 +1,5 @@
 #!/bin/sh
-# Runs both commands of $PROGRAM on half a million files, as many short series and as one long one.
+# Runs each command of $PROGRAM on half a million files, as many short series and as one long one.
 set -eu
 
 printf 'model,calendar\nA,360_day\n' > calendars.csv
@@ -15,6 +15,14 @@ test "$(grep -c '^replaced' out)" = 250000
 "$PROGRAM" pick -c calendars.csv --from 1900 --to 1999 wide > out
 test "$(grep -c ',360,0,359,.*/v20190102/' out)" = 250000
 
+# A need for each year.
+awk 'BEGIN {
+  print "experiment,table,variable,from,to"
+  for (year = 1900; year < 2000; year++) print "historical,day,tas," year "," year
+}' > needs.csv
+"$PROGRAM" ensemble -c calendars.csv --needs needs.csv wide > ensemble
+test "$(sort ensemble | cksum)" = "$(sort out | cksum)"
+
 # One series, with a file for each day of 1,400 years, in an order that isn't that of time.
 awk 'BEGIN {
   for (day = 1; day <= 30; day++) for (month = 1; month <= 12; month++) for (year = 1; year <= 1400; year++)
@@ -23,3 +31,18 @@ awk 'BEGIN {
 test "$("$PROGRAM" check -c calendars.csv long)" = '1 series, 504,000 usable files, 0 problems'
 "$PROGRAM" pick -c calendars.csv --from 0001 --to 1400 long > out
 test "$(grep -c ',read,' out)" = 504000
+printf 'experiment,table,variable,from,to\npiControl,day,tas,0001,1400\n' > needs.csv
+"$PROGRAM" ensemble -c calendars.csv --needs needs.csv long | cmp - out
+
+# 250,000 members, of which every other one lacks a variable.
+awk 'BEGIN {
+  for (n = 250000; n > 0; n--) {
+    printf "v1/tas_Amon_A_historical_r%di1p1f1_gn_200001-200012.nc\n", n
+    printf "v1/%s_Amon_A_historical_r%di1p1f1_gn_200001-200012.nc\n", n % 2 ? "pr" : "psl", n
+  }
+}' > many
+printf 'experiment,table,variable,from,to\nhistorical,Amon,tas,2000,2000\nhistorical,Amon,pr,2000,2000\n' > needs.csv
+"$PROGRAM" ensemble -c calendars.csv --needs needs.csv --members 100000 many > out 2> err
+test "$(grep -c ',read,' out)" = 200000
+test "$(tail -n 1 out | cut -d , -f 3)" = r199999i1p1f1
+test "$(grep -c "^passed over: .* pr isn't listed" err)" = 125000

@@ -2,7 +2,7 @@
 """Compares the built program, $PROGRAM, with a slow model on random archives.
 
 The model writes out every time step of every file, and then looks each wanted step up. It gives all
-that both commands print, and their exit codes. It has its own calendars, and doesn't ask Python's.
+that check and pick print, and their exit codes. It has its own calendars, and doesn't ask Python's.
 """
 import collections
 import csv
@@ -40,6 +40,9 @@ BAD_NAMES = {
 SKIPPED = ["", "# a comment", "v9/orog_fx_B_hist_r1_gn.nc", "v9/tas_Amon_B_hist_r1_gn_190001-190012-clim.nc"]
 
 Series = collections.namedtuple("Series", "model experiment member table variable grid")
+Row = collections.namedtuple(
+    "Row", [*Series._fields, *"calendar status first_time last_time steps first_index last_index file".split()]
+)
 
 # A step is its date, as much of it as the table writes, and the minute of the day at which it starts.
 # A file's two stamps are `offsets` minutes into its first and last steps.
@@ -217,28 +220,40 @@ def expected_check(archive):
     return int(problems > 0), lines, []
 
 
-def expected_pick(archive, first, last):
-    rows = [[*Series._fields, *"calendar status first_time last_time steps first_index last_index file".split()]]
-    warnings, incomplete = archive.doubts(), 0
-    for series in archive.usable:
-        calendar = CALENDAR_OF[series.model]
-        days = [day for day in days_in(calendar, archive.era) if first <= day and day[:len(last)] <= last]
-        runs, remarks = archive.cover(series, steps_on(days, series.table))
-        for file, run, indexes in runs:
-            times = [label(series.table, step, file.offsets[0] if file else 0) for step in (run[0], run[-1])]
-            source = [indexes[0], indexes[-1], file.path] if file else ["", "", ""]
-            rows.append([*series, calendar, "read" if file else "missing", *times, len(run), *source])
+def pick_series(archive, series, first, last):
+    """Returns pick's rows for one series, and the lines that it gives about them."""
+    calendar = CALENDAR_OF[series.model]
+    days = [day for day in days_in(calendar, archive.era) if first <= day and day[:len(last)] <= last]
+    runs, remarks = archive.cover(series, steps_on(days, series.table))
+    rows = []
+    for file, run, indexes in runs:
+        times = [label(series.table, step, file.offsets[0] if file else 0) for step in (run[0], run[-1])]
+        source = [indexes[0], indexes[-1], file.path] if file else ["", "", ""]
+        rows.append(Row(*series, calendar, "read" if file else "missing", *times, len(run), *source))
 
-        incomplete += any(not file for file, _, _ in runs)
-        warnings += [line for line in remarks if not line.startswith("replaced")]
-        if not days:
-            warnings.append(f"no days: {' '.join(series)}: none of the period is in the {calendar} calendar")
+    warnings = [line for line in remarks if not line.startswith("replaced")]
+    if not days:
+        warnings.append(f"no days: {' '.join(series)}: none of the period is in the {calendar} calendar")
+    return rows, warnings
+
+
+def csv_lines(rows):
+    table = io.StringIO()
+    csv.writer(table).writerows([Row._fields, *rows])
+    return table.getvalue().splitlines()
+
+
+def expected_pick(archive, first, last):
+    rows, warnings, incomplete = [], archive.doubts(), 0
+    for series in archive.usable:
+        own_rows, own_warnings = pick_series(archive, series, first, last)
+        rows += own_rows
+        warnings += own_warnings
+        incomplete += any(row.status == "missing" for row in own_rows)
 
     if incomplete:
         warnings.append(f"missing: steps of {incomplete} of {len(archive.usable)} series")
-    table = io.StringIO()
-    csv.writer(table).writerows(rows)
-    return int(any(not line.startswith("no days") for line in warnings)), table.getvalue().splitlines(), warnings
+    return int(any(not line.startswith("no days") for line in warnings)), csv_lines(rows), warnings
 
 
 def random_files(rng, era, series, is_sound):
@@ -305,23 +320,36 @@ def compare(arguments, listing, expected):
     return {f"{arguments[0]} {shown}" for shown in [exit_code, *(line.split(":")[0] for line in out + err)]}
 
 
-with open("calendars.csv", "w") as declarations:
-    declarations.write("model,calendar\n" + "".join(f"{model},{name}\n" for model, name in DECLARED.items()))
+def write_calendars():
+    with open("calendars.csv", "w") as declarations:
+        declarations.write("model,calendar\n" + "".join(f"{model},{name}\n" for model, name in DECLARED.items()))
 
-reached = collections.Counter()
-for seed in range(100):
-    print("seed", seed)
-    rng = random.Random(seed)
-    archive = random_archive(rng)
+
+def random_listing(rng, archive):
     listing = [file.path for files in archive.files_of.values() for file in files] + archive.bad_names + SKIPPED
     listing += rng.sample(listing, 3)
     rng.shuffle(listing)
-    first, last = random_period(rng, archive.era)
-    reached.update(compare(["check"], listing, expected_check(archive)))
-    reached.update(compare(["pick", "--from", first, "--to", last], listing, expected_pick(archive, first, last)))
+    return listing
 
-# A change to how archives are drawn mustn't stop any outcome from being compared.
-IN_BOTH = ["0", "1", "empty", "bad name", "undeclared", "suspect", "left out", "overlap", "mixed stamps"]
-for command, others in {"check": ["gap", "replaced"], "pick": ["missing", "no days"]}.items():
-    for shown in IN_BOTH + others:
-        assert reached[f"{command} {shown}"] >= 3, (command, shown)
+
+def main():
+    write_calendars()
+    reached = collections.Counter()
+    for seed in range(100):
+        print("seed", seed)
+        rng = random.Random(seed)
+        archive = random_archive(rng)
+        listing = random_listing(rng, archive)
+        first, last = random_period(rng, archive.era)
+        reached.update(compare(["check"], listing, expected_check(archive)))
+        reached.update(compare(["pick", "--from", first, "--to", last], listing, expected_pick(archive, first, last)))
+
+    # A change to how archives are drawn mustn't stop any outcome from being compared.
+    in_both = ["0", "1", "empty", "bad name", "undeclared", "suspect", "left out", "overlap", "mixed stamps"]
+    for command, others in {"check": ["gap", "replaced"], "pick": ["missing", "no days"]}.items():
+        for shown in in_both + others:
+            assert reached[f"{command} {shown}"] >= 3, (command, shown)
+
+
+if __name__ == "__main__":
+    main()

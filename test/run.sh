@@ -39,9 +39,10 @@ onto_full_disk() { "$@" > /dev/full; }
 with_output_closed() { "$@" >&-; }
 
 head -n 2 listing > sound
+printf 'experiment,table,variable,from,to\nhistorical,day,tas,2000-01,2000-02\n' > needs.csv
 for lose_output in onto_full_disk with_output_closed; do
   for input in sound listing; do
-    for command in check 'pick --from 2000-01 --to 2000-02'; do
+    for command in check 'pick --from 2000-01 --to 2000-02' 'ensemble --needs needs.csv'; do
       expect_exit 3 $lose_output "$PROGRAM" $command --calendars calendars.csv $input
       expect_text err 'modelcal: the output is incomplete'
     done
