@@ -103,10 +103,23 @@ pub spec fn is_covered(one: Series, period: Period) -> Bool {
   }
 }
 
+// The period has some steps, usable files have them all, and those that win are stamped alike.
+pub spec fn is_whole(one: Series, period: Period) -> Bool {
+  opaque
+
+  wanted = one.axis().steps_between(period.first, period.last)
+  wanted.start < wanted.end
+    and (every step in wanted.start..wanted.end { one.holds(step) })
+    and one.is_stamped_alike(one.cover(wanted))
+}
+
 pub fn Pick.new(one: Series, period: Period) -> Pick {
   claim result.answers(one, period)
   claim if result.is_complete() { is_covered(one, period) }
   claim result.is_stamped_alike(one) or result.warnings.any(warning => warning.topic.is_problem)
+  claim if is_whole(one, period) {
+    not result.rows.is_empty() and result.is_complete() and result.is_stamped_alike(one)
+  }
 
   // Nobody is told to read past either end of a file, or to read nothing.
   claim every row in result.rows {
@@ -123,18 +136,13 @@ pub fn Pick.new(one: Series, period: Period) -> Pick {
 
   wanted = one.axis().steps_between(period.first, period.last)
   pieces = one.cover(wanted)
+  proof series.whole_cover(one, pieces, wanted)
 
   var warnings = findings.overlaps(one, pieces).filter(finding => finding.topic.is_problem)
   if findings.mixed_stamps(one, pieces) is some(finding) { warnings.push(finding) }
   if wanted.count() == 0 { warnings.push(findings.no_days(one)) }
   rows = pieces.map(piece => row_for(one, piece))
-  prove every step in wanted.start..wanted.end {
-    any piece in pieces { piece.span.has(step) }
-  }
-
-  prove if rows.all(row => row.status == :read) {
-    every step in wanted.start..wanted.end { one.holds(step) }
-  }
+  prove rows.all(row => row.status == :read) == every piece in pieces { piece.source is not none }
 
   Pick { rows, warnings }
 }

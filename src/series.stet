@@ -187,3 +187,25 @@ pub fn Series.cover(self, period: Span) -> List<Piece> {
 
   coverage.choose(@offers(), period)
 }
+
+// No piece is missing just if the series holds every step of the period.
+pub proof fn whole_cover(one: Series, pieces: [Piece], period: Span) {
+  require one.is_cover(pieces, period)
+  claim (every piece in pieces { piece.source is not none })
+    == every step in period.start..period.end { one.holds(step) }
+  claim if period.start < period.end { not pieces.is_empty() }
+
+  prove every step in period.start..period.end {
+    any piece in pieces { piece.span.has(step) }
+  }
+
+  prove every piece in pieces { period.has(piece.span.start) } by {
+    prove pieces.count(other => other.span.has(piece.span.start)) > 0
+  }
+
+  prove every piece in pieces {
+    if piece.source is none {
+      piece.span.has(piece.span.start) and not one.holds(piece.span.start)
+    }
+  }
+}
