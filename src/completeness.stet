@@ -83,7 +83,7 @@ pub fn choose_series(own: [read Series], needs: [Need]) -> List<read Series> {
   var grids = Map<Field, List<Text>>()  // Those that can meet all of a field's needs so far.
   for at, need in needs {
     invariant every j in 0..at { grids.has(field_of(needs[j])) }
-    invariant every field, left in grids { not left.is_empty() }
+    invariant every _, left in grids { not left.is_empty() }
     invariant every field, left in grids {
       any j in 0..at { field_of(needs[j]) == field }
     }

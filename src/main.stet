@@ -9,8 +9,9 @@ import io
 import system
 import ./archive { Archive, Listing }
 import ./calendars { Calendars }
+import ./completeness
 import ./declarations { Declarations }
-import ./ensembles { Ensemble }
+import ./ensembles { Choice, Ensemble }
 import ./findings { Finding }
 import ./names
 import ./needs { Need }
@@ -200,6 +201,28 @@ fn write_ensemble(
   edit warnings: List<Finding>,
   add: fn([u8]) fails io.Error,
 ) {
+  proved require every choice in ensemble.chosen { completeness.meet_all(choice.series, wanted) }
+
+  // Every step of every need is written for each member that's chosen.
+  claim if succeeds {
+    every choice in ensemble.chosen, at in 0..wanted.size {
+      any write_rows(_, pick) returned _ { pick.is_all_of(choice.series[at], wanted[at].period) }
+    }
+  }
+
+  // No other row is written.
+  claim before csv.Writer.write_record<picks.Row>(_, row) {
+    any choice in ensemble.chosen, at in 0..wanted.size, pick: Pick {
+      pick.is_all_of(choice.series[at], wanted[at].period) and pick.rows.has(row)
+    }
+  } except [add]
+
+  claim before csv.Writer.write_record<picks.Row>(_, row) {
+    if row.file is some(path) { names.is_one_column(path) }
+  } except [add]
+
+  claim (old warnings).is_prefix_of(warnings)
+
   var writer = start_rows()
   add(writer.take_text())
   for choice in ensemble.chosen {
@@ -214,8 +237,14 @@ fn write_ensemble(
 
 // Returns whether a member was chosen, with nothing in doubt.
 fn print_ensemble(archive: Archive, calendars: Calendars, wanted: [Need], limit: Size?) -> Bool {
+  claim if succeeds and result {
+    archive.uses_every_file()
+      and any choice: Choice { choice.is_complete(archive.all_series, wanted) }
+  }
+
   ensemble = Ensemble(archive.all_series, wanted, limit)
   var warnings = findings.doubts(archive, calendars)
+  proof findings.all_is_well(warnings, archive)
   io.with_stdout(add => write_ensemble(ensemble, wanted, edit warnings, add))
 
   for warning in warnings { io.print_error(warning.line()) }

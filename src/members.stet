@@ -8,6 +8,8 @@ pub fn Member.of(id: SeriesId) -> Member { Member { model: id.run.model, label: 
 
 // Within a model, labels such as r2i1p1f1 come first, by their numbers.
 pub fn in_order(members: [Member]) -> List<Member> {
+  claim is_permutation(result, members)
+
   members.sorted_by(member => {
     numbers = numbers_in(member.label)
     (member.model[..], numbers is none, numbers else [], member.label[..])

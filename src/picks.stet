@@ -113,13 +113,19 @@ pub spec fn is_whole(one: Series, period: Period) -> Bool {
     and one.is_stamped_alike(one.cover(wanted))
 }
 
+// The rows read every step of the period, from files of this series that are stamped alike.
+pub spec fn Pick.is_all_of(self, one: Series, period: Period) -> Bool {
+  @answers(one, period)
+    and not @rows.is_empty()
+    and (every row in @rows { row.status == :read })
+    and @is_stamped_alike(one)
+}
+
 pub fn Pick.new(one: Series, period: Period) -> Pick {
   claim result.answers(one, period)
   claim if result.is_complete() { is_covered(one, period) }
   claim result.is_stamped_alike(one) or result.warnings.any(warning => warning.topic.is_problem)
-  claim if is_whole(one, period) {
-    not result.rows.is_empty() and result.is_complete() and result.is_stamped_alike(one)
-  }
+  claim if is_whole(one, period) { result.is_all_of(one, period) }
 
   // Nobody is told to read past either end of a file, or to read nothing.
   claim every row in result.rows {
