@@ -84,7 +84,7 @@ pub fn choose_series(own: [read Series], needs: [Need]) -> List<read Series> {
   for at, need in needs {
     invariant every j in 0..at { grids.has(field_of(needs[j])) }
     invariant every _, left in grids { not left.is_empty() }
-    invariant every field, left in grids {
+    invariant every field, _ in grids {
       any j in 0..at { field_of(needs[j]) == field }
     }
 
