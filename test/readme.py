@@ -15,8 +15,9 @@ for command, shown in examples:
         command.replace("out/modelcal", '"$PROGRAM"'), shell=True, cwd=PROJECT, capture_output=True, text=True
     )
     expected = re.sub(r"^    ", "", shown, flags=re.MULTILINE)
-    assert (done.stdout, done.stderr) == (expected, ""), f"{command}\n{done.stdout}{done.stderr}"
+    errors = "".join(re.findall(r"^passed over: .*\n", expected, re.MULTILINE))
+    assert (done.stdout + done.stderr, done.stderr) == (expected, errors), f"{command}\n{done.stdout}{done.stderr}"
     exit_codes.append(done.returncode)
 
-# The check has problems to show, and the pick has none.
-assert exit_codes == [1, 0], exit_codes
+# The check has problems to show, and the others have none.
+assert exit_codes == [1, 0, 0, 0], exit_codes
