@@ -1,12 +1,12 @@
 # Notes
 
 ## Open questions about the spec
-- **Should `ensemble` compare stamps across two needs of one series?** The ticket judges each need by its own period, as two runs of `pick` would. So a series that's stamped 01:30 in 2000 and 00:00 in 2001 fails a need for 2000 to 2001, but meets one need for 2000 and another for 2001, with exit code 0. Someone who joins those rows may read three hours twice. Rule 7 was given for `check` and `pick`, and could be widened to a member's whole output.
-- **Should a need be able to name a fixed field, such as `fx` `areacella`, or a climatology?** Those have no series, so such a need is never met. Its reason is `isn't listed`, even if the file is in the listing.
+- **Should `--prefer` ever beat a newer revision?** Its ticket says to take a step from the best-ranked file that holds it. SPEC.md and rule 2 say that the newest revision wins, and the ticket doesn't mention them. So rule 2 stands, and rank decides only between files of one revision. With `--prefer /data/`, `https://far/v2/NAME` is read and `/data/v1/NAME` isn't. That costs a download, where the other way would read superseded data with exit code 0.
+- **Should a preferred file with no revision beat one that has a revision?** Nothing says that `/data/NAME` is as new as `https://far/v1/NAME`, so it still loses, with an `overlap` line. A disk has to keep the `vNUMBER` folders for its copies to be used.
 
 ## Rules that must always hold
 1. Each covered time step comes from exactly one file, and that file holds it.
-2. The newest revision wins an overlap.
+2. The newest revision wins an overlap, whatever `--prefer` says.
 3. A step is called missing only if no usable file holds it, and no missing step goes unreported.
 4. Dates are judged only by their own model's calendar.
 5. Files from different model runs are never joined into one series.
@@ -17,6 +17,7 @@
 10. `ensemble` prints a member with every step of every need, or not at all, and each need's rows come from one series of that member.
 11. No complete member is left out, except by `--members`.
 12. A member's variable in one table never changes grid between needs.
+13. `--prefer` never changes which steps are missing.
 
 ## Other rules
 - File names are CMIP6's, and a file's revision comes from the folder that it's in, such as `v20190624`.
@@ -29,8 +30,12 @@
 - A file is taken to hold every step from its first date through its last.
 - A step that's shorter than a day is the part of the day that its stamp falls in, so 00:00 and 01:30 are one three-hourly step. A missing one is printed by its start. A file's two stamps have to be a whole number of steps apart.
 - A file's stamping is how many minutes into its step its first time falls. Only files that win a step are compared: anywhere in the series for `check`, and inside the period for `pick`. A series gets at most one `mixed stamps` line, after its `gap`, `overlap` and `replaced` lines. It names the file that wins the earliest step, and the one that wins the earliest step that's stamped otherwise.
-- Revisions are compared as numbers. `v2//NAME` and `v2/./NAME` are in the folder `v2`. A file that isn't directly in a `vNUMBER` folder loses to any that is, and that's reported as an `overlap`. So are copies of one file at two paths.
-- Within one revision, the file that starts first wins an overlap, then the longer one, then the path that sorts first. It's reported as a problem.
+- `ensemble` compares stamps within each need only, even if two needs are for one series.
+- `--prefer` changes which files win, so it can bring or end a series' mixed stamps, and with that change whether it meets a need. It doesn't change the order of members or grids.
+- Revisions are compared as numbers. `v2//NAME` and `v2/./NAME` are in the folder `v2`. A file that isn't directly in a `vNUMBER` folder loses to any that is, and that's reported as an `overlap`. So are copies of one file at two paths of equal rank.
+- A file's rank is that of the first `--prefer` that its trimmed path begins with, byte for byte. Files that match none share the last rank. An empty prefix stops the command with 2.
+- Within one revision, the best-ranked file wins an overlap, then the one that starts first, then the longer one, then the path that sorts first. It's reported as a problem, unless rank settled it.
+- A file that loses a step to a better-ranked one gets no `overlap` line for it, even if it has no revision. An older revision gets its `replaced` line whatever the ranks are.
 - An older revision may fill a hole in a newer one, and that isn't a problem. If a publisher withdrew those steps on purpose, the old file has to come out of the listing.
 - An overlap is reported against the file that wins it, and not between two that both lose.
 - `standard` and `gregorian` are Julian before 1582-10-15, and Python's calendar isn't. So such a model's daily or finer file that starts earlier is left out and reported. Periods and missing days before then are counted as Python counts them, so a Julian leap day such as 1500-02-29 is in no period.
@@ -42,6 +47,7 @@
 - `pick` exits with 1 for any bad name, undeclared or suspect model, or file that's left out, even outside the period. An unsettled overlap counts only inside it.
 - An unknown calendar, such as `julian`, or two different ones for a model, stops the command with 2.
 - The needs file's columns are found as the calendars file's are: in any order and any case, with spaces trimmed and other columns ignored. Its values are trimmed, and names then match exactly.
+- A need whose table gives no length of step, such as `fx`, `Oclim` or `Odec`, stops `ensemble` with 2. The message names the needs file, the line and the table.
 - `--members` is written in digits alone, and may be of any size.
 - Labels such as `r2i1p1f1` are ordered by their four numbers, of any size, and other labels follow them. Text order settles the rest, so `r01i1p1f1` is just before `r1i1p1f1`.
 - A member that's passed over is reported at the first need that can't be met together with those above it. The reason is the first that's true of its series for that need: `isn't listed` (none, not even of left-out files), `changes grid` (one meets the need alone), `has no days`, `has mixed stamps` (one has every step), or `lacks N steps` (the fewest that any lacks).
