@@ -517,3 +517,18 @@ test "bad needs or a bad number of members end ensemble with 2" with scenarios {
     }
   })
 }
+
+test "a need for a fixed field ends ensemble with 2, though the file is listed" with scenarios {
+  study = need_columns + "historical,Amon,tas,2000,2000\nhistorical,fx,areacella,2000,2000\n"
+  paths: List<Text> = [
+    "/data/v1/tas_Amon_A_historical_r1i1p1f1_gn_200001-200012.nc",
+    "/data/v1/areacella_fx_A_historical_r1i1p1f1_gn.nc",
+  ]
+
+  with_tool(() => {
+    expect run_ensemble("A,noleap\nB,360_day", study, paths) == CommandResult {
+      exit_code: 2,
+      stderr: "modelcal: needs.csv: line 3: the table fx gives no length of step\n",
+    }
+  })
+}

@@ -219,7 +219,7 @@ fn revision_of(folder: Str) -> Int {
 
 // A table's name has its frequency in it, as Amon and 6hrLev do. AERhr lacks its 1, and
 // E1hrClimMon's hours are those of a mean day.
-fn frequency_of(table_id: Str) -> Frequency? {
+pub fn frequency_of(table_id: Str) -> Frequency? {
   if table_id == "E1hrClimMon" { return none }
   if table_id.contains("6hr") { return :six_hourly }
   if table_id.contains("3hr") { return :three_hourly }

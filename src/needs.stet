@@ -23,7 +23,13 @@ pub fn parse(text: Str, calendars: Calendars) -> List<Need> {
       fail invalid_line(line, e.message)
     }
 
-    needs.push(Need { experiment: values[0], table_id: values[1], variable: values[2], period })
+    // No series has such a table, so the need could never be met.
+    table_id = values[1]
+    if names.frequency_of(table_id) is none {
+      fail invalid_line(line, "the table {table_id} gives no length of step")
+    }
+
+    needs.push(Need { experiment: values[0], table_id, variable: values[2], period })
   })
 
   if needs.is_empty() { fail Invalid { message: "there are no needs" } }

@@ -51,3 +51,14 @@ test "a bad period is refused by its line and its column" {
   expect refusal_of(start + "2000,2000-04-31") == "line 3: to 2000-04-31 isn't in any calendar"
   expect refusal_of(start + "99,2000") == "line 3: from must be like 1990, 1990-06 or 1990-06-15"
 }
+
+test "a table that gives no length of step is refused" {
+  table_id = each("fx", "Ofx", "Oclim", "Odec", "E1hrClimMon", "CFsubhr", "AMON")
+  expect refusal_of(header + "hist, {table_id} ,tas,2000,2000")
+    == "line 2: the table {table_id} gives no length of step"
+}
+
+test "a table of any frequency is accepted" {
+  table_id = each("Oyr", "Amon", "day", "6hrLev", "3hr", "E1hr", "AERhr")
+  expect refusal_of(header + "hist,{table_id},tas,2000,2000") == "none"
+}
