@@ -81,10 +81,12 @@ spec fn is_placed(
   }
 }
 
+// `prefixes` are the starts of the paths to prefer, best first.
 pub fn Archive.new(
   take listing: Listing,
   declarations: Declarations,
   calendars: Calendars,
+  prefixes: [Text] = [],
 ) -> Archive {
   claim every judged in result.all_series {
     declarations.get(judged.id.run.model) is some(own) and judged.calendar.kind == own.kind
@@ -116,7 +118,7 @@ pub fn Archive.new(
 
     files = listing.by_series.swap_remove(id) else panic("each key is removed once")
     if declarations.get(id.run.model) is some(declaration) {
-      all_series.push(Series(id, files, declaration, calendars))
+      all_series.push(Series(id, files, declaration, calendars, prefixes))
     } else {
       undeclared.get_or_insert(id.run.model, 0) += files.size
     }

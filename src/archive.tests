@@ -1,4 +1,4 @@
-import ./samples { daily, with_archive }
+import ./samples { daily, with_archive, with_ranked_archive }
 
 // Lists each series' model, with the number of steps in each usable file.
 fn step_counts(paths: [Text]) -> List<(Text, List<Int>)> {
@@ -94,4 +94,16 @@ test "listing any lines a second time changes nothing" (drawn: List<List<u8>>) {
   once = copy listing
   for line in lines { listing.add_line(line) }
   expect listing == once
+}
+
+fn rank_of(folder: Str, prefixes: [Text]) -> Size {
+  paths = [daily("Real", "20000101-20000131", folder)]
+  with_ranked_archive(paths, prefixes, (archive, _) => archive.all_series[0].files[0].rank)
+}
+
+test "a file's rank is that of the first prefix that its path begins with, as plain text" {
+  prefixes: List<Text> = ["/data/", "/data/b/", "/scratch", "near", "/*/"]
+  expect rank_of("/data/b/v1", prefixes) == 0
+  expect rank_of("/scratch2/v1", prefixes) == 2
+  expect rank_of(each("https://near/v1", "/Data/v1", "//data/v1", "/x/data/v1"), prefixes) == 5
 }

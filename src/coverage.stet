@@ -1,8 +1,8 @@
 // Chooses a file for each step of a period. Steps are just numbers here.
 import ./spans { Span }
 
-// What one file has to offer.
-pub data Offer { span: Span, revision: Int }
+// What one file has to offer. A lower rank is better.
+pub data Offer { span: Span, revision: Int, rank: Size }
 
 // Steps in a row that come from one offer, which `source` is the index of, or that are missing.
 pub data Piece { span: Span, source: Size? }
@@ -36,8 +36,8 @@ pub spec fn are_in_order(pieces: [Piece]) -> Bool {
     and every i in 1..pieces.size { pieces[i - 1].span.end == pieces[i].span.start }
 }
 
-// Returns the period's pieces in order. Between offers of one revision, the earlier in the list
-// wins.
+// Returns the period's pieces in order. Between offers of one revision, the best-ranked wins, and
+// then the earlier in the list.
 pub fn choose(offers: [Offer], period: Span) -> List<Piece> {
   proved require every i in 1..offers.size { offers[i - 1].span.start <= offers[i].span.start }
   claim divides(result, period)
@@ -63,7 +63,7 @@ pub fn choose(offers: [Offer], period: Span) -> List<Piece> {
     }
 
     open.retain(index => offers[index].span.end > at)
-    source: Size? = open.max_by(index => offers[index].revision)
+    source: Size? = open.max_by(index => (offers[index].revision, -offers[index].rank))
 
     // The choice stands until its source ends or another offer starts.
     var end = period.end

@@ -1,5 +1,5 @@
-fn offer(start: Int, end: Int, revision: Int) -> Offer {
-  Offer { span: Span { start, end }, revision }
+fn offer(start: Int, end: Int, revision: Int, rank: Size = 0) -> Offer {
+  Offer { span: Span { start, end }, revision, rank }
 }
 
 fn piece(start: Int, end: Int, source: Size?) -> Piece {
@@ -25,20 +25,28 @@ test "an older file doesn't interrupt a newer one" {
   expect choose(offers, Span { start: 15, end: 35 }) == [piece(15, 35, 0)]
 }
 
+test "a better-ranked file cuts another in two, unless it's older" {
+  (far, period) = (offer(10, 40, revision: 2, rank: 1), Span { start: 10, end: 40 })
+  expect choose([far, offer(20, 30, revision: 2, rank: 0)], period)
+    == [piece(10, 20, 0), piece(20, 30, 1), piece(30, 40, 0)]
+  expect choose([far, offer(20, 30, revision: 1, rank: 0)], period) == [piece(10, 40, 0)]
+}
+
 expect choose([], Span { start: 1, end: 3 }) == [piece(1, 3, none)]
 expect choose([offer(0, 9, revision: 1)], Span { start: 3, end: 3 }).is_empty()
 
 type Small = Int where 0 <= it <= 12
 type FewRevisions = Int where -1 <= it <= 2
+type FewRanks = Int where 0 <= it <= 2
 
 test "matches a choice that's made one step at a time" (
-  drawn: List<(Small, Small, FewRevisions)>,
+  drawn: List<(Small, Small, FewRevisions, FewRanks)>,
   period_start: Small,
   period_count: Small,
 ) {
   offers = drawn
     .sorted_by(each_offer => each_offer.0)
-    .map(((start, extra, revision)) => offer(start, start + extra + 1, revision))
+    .map(((start, extra, revision, rank)) => offer(start, start + extra + 1, revision, rank))
   period = Span { start: period_start, end: period_start + period_count }
 
   var expected_sources = List<Size?>(), expected_losses = List<(Int, Int, Int)>()
@@ -46,9 +54,9 @@ test "matches a choice that's made one step at a time" (
     holders = List
       .filled_by(offers.size, i => Size(i))
       .filter(i => offers[i].span.start <= step and step < offers[i].span.end)
-      .sorted_by(i => (-offers[i].revision, i))
+      .sorted_by(i => (-offers[i].revision, offers[i].rank, i))
     expected_sources.push(holders.first())
-    for rank in 1..holders.size { expected_losses.push((step, holders[0], holders[rank])) }
+    for at in 1..holders.size { expected_losses.push((step, holders[0], holders[at])) }
   }
 
   pieces = choose(offers, period)

@@ -6,7 +6,8 @@ import ./names { ListedFile, SeriesId }
 import ./spans { Span }
 import ./steps { Axis }
 
-pub data File { listed: ListedFile, span: Span }
+// `rank` is how many of the preferred prefixes come before the first that the path begins with.
+pub data File { listed: ListedFile, span: Span, rank: Size }
 
 pub type Reason = bad_dates(steps.Fault) | julian
 pub data LeftOut { listed: ListedFile, reason: Reason }
@@ -73,6 +74,7 @@ pub fn Series.new(
   take listing: List<ListedFile>,
   declaration: Declaration,
   calendars: Calendars,
+  prefixes: [Text],
 ) -> Series {
   proved require every listed in listing { listed.series == id }
   claim result.id == old id and result.calendar.kind == declaration.kind
@@ -87,7 +89,8 @@ pub fn Series.new(
       continue
     }
 
-    files.push(File { listed, span })
+    rank = prefixes.find_where(prefix => listed.path.starts_with(prefix)) else prefixes.size
+    files.push(File { listed, span, rank })
   }
 
   files.sort_by(file => (file.span.start, -file.span.end, file.listed.path[..]))
@@ -116,7 +119,7 @@ pub fn Series.axis(self) -> Axis {
 
 // There's an offer for each file, at the same index.
 pub fn Series.offers(self) -> List<Offer> {
-  @files.map(file => Offer { span: file.span, revision: file.listed.revision })
+  @files.map(file => Offer { span: file.span, revision: file.listed.revision, rank: file.rank })
 }
 
 // Returns the steps from the first that any file has to the last.
