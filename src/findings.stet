@@ -193,16 +193,21 @@ proof fn missing_pieces_are_gaps(one: Series, pieces: [Piece]) {
 pub fn overlaps(one: Series, pieces: [Piece]) -> List<Finding> {
   claim every finding in result { finding.topic is :overlap | :replaced }
 
-  coverage.overlaps(one.offers(), pieces).map(overlap => describe_overlap(one, overlap))
+  coverage.overlaps(one.offers(), pieces).filter_map(overlap => describe_overlap(one, overlap))
 }
 
-fn describe_overlap(one: Series, overlap: Overlap) -> Finding {
+// Returns none if the winner is better ranked, unless it replaces an older revision.
+fn describe_overlap(one: Series, overlap: Overlap) -> Finding? {
   winner = one.files[overlap.winner].listed
   loser = one.files[overlap.loser].listed
-  where_it_is = place(one, overlap.span, one.axis().offset_of(winner.first))
 
   // A file with no revision loses, but nothing says that it's the older one.
-  if loser.revision != no_revision and loser.revision < winner.revision {
+  is_replaced = loser.revision != no_revision and loser.revision < winner.revision
+  is_outranked = one.files[overlap.winner].rank < one.files[overlap.loser].rank
+  if is_outranked and not is_replaced { return none }
+
+  where_it_is = place(one, overlap.span, one.axis().offset_of(winner.first))
+  if is_replaced {
     Finding { topic: :replaced, detail: "{where_it_is}: {winner.path} replaces {loser.path}" }
   } else {
     detail = "{where_it_is}: {winner.path} is used, but isn't known to be newer than {loser.path}"

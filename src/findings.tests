@@ -1,7 +1,7 @@
-import ./samples { daily, with_archive }
+import ./samples { daily, with_ranked_archive }
 
-fn report(paths: [Text]) -> List<Text> {
-  with_archive(paths, (archive, calendars) => {
+fn report(paths: [Text], prefixes: [Text] = []) -> List<Text> {
+  with_ranked_archive(paths, prefixes, (archive, calendars) => {
     check(archive, calendars).map(finding => finding.line())
   })
 }
@@ -84,4 +84,25 @@ test "a climatology of the hours of the day isn't taken for hourly steps" {
   path = "v1/rlut_E1hrClimMon_Real_amip_r1_gn_197901010030-201412312330.nc"
   expect report([path, daily("Real", "20000101-20000131")])
     == ["bad name: {path} has a table whose time step isn't known"]
+}
+
+fn january_in(folder: Str) -> Text { daily("Real", "20000101-20000131", folder) }
+
+const january = "Real hist r1 day tas gn, 2000-01-01 to 2000-01-31 (31 steps)"
+
+test "a file that loses to a better-ranked one has no overlap line" {
+  expect report([january_in("near/v1"), january_in(each("far/v1", "far"))], ["near/"]).is_empty()
+  expect report([january_in("near"), january_in("far")], ["near/"]).is_empty()
+}
+
+test "an older revision is replaced, whichever file is preferred" {
+  (older, newer) = (january_in("a/v1"), january_in("b/v2"))
+  expect report([older, newer], [each("a/", "b/")])
+    == ["replaced: {january}: {newer} replaces {older}"]
+}
+
+test "a preferred file with no revision loses to one that has one, and that's a problem" {
+  (near, far) = (january_in("near"), january_in("far/v1"))
+  expect report([near, far], ["near/"])
+    == ["overlap: {january}: {far} is used, but isn't known to be newer than {near}"]
 }
