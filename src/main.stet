@@ -1,6 +1,6 @@
-// modelcal check --calendars FILE LISTING...
-// modelcal pick --calendars FILE --from DATE --to DATE LISTING...
-// modelcal ensemble --calendars FILE --needs FILE [--members N] LISTING...
+// modelcal check --calendars FILE [--prefer PREFIX]... LISTING...
+// modelcal pick --calendars FILE [--prefer PREFIX]... --from DATE --to DATE LISTING...
+// modelcal ensemble --calendars FILE [--prefer PREFIX]... --needs FILE [--members N] LISTING...
 //
 // Reads the declarations and the listings, and prints what the other modules make of them.
 import cli
@@ -22,7 +22,8 @@ import ./sheets
 
 // Checks the dates in climate model file names, each by its own model's calendar.
 data Options {
-  calendars: cli.File,  // a CSV with the columns model and calendar
+  calendars: cli.File,     // a CSV with the columns model and calendar
+  prefixes: List<Prefix>,  // take a revision's steps from paths that begin so, best first
   command: Command,
 }
 
@@ -42,8 +43,12 @@ data Study {
 }
 
 type Listings = List<cli.FileOrDash> where it.size > 0
+type Prefix = Text where not it.is_empty(), "can't be empty"
 
-Options is cli.Cli { calendars as "-c --calendars FILE", command as "COMMAND" }
+Options is cli.Cli {
+  calendars as "-c --calendars FILE", prefixes as "--prefer PREFIX", command as "COMMAND"
+}
+
 Wanted is cli.Cli { from as "--from DATE", to as "--to DATE" }
 Study is cli.Cli { needs as "--needs FILE", members as "--members N" }
 
@@ -262,19 +267,22 @@ fn run(options: Options) -> Bool {
   declared = read_sheet(options.calendars, declarations.parse)
   calendars = Calendars.load()
   match options.command {
-    :check(listings) =>
-      print_check(Archive(read_listings(listings), declared, calendars), calendars)
+    :check(listings) => {
+      archive = Archive(read_listings(listings), declared, calendars, options.prefixes)
+      print_check(archive, calendars)
+    }
     :pick(listings, wanted) => {
       period = periods.parse(wanted.from, wanted.to, calendars) catch e {
         fail Failure.bad_input(e.message)
       }
 
-      print_pick(Archive(read_listings(listings), declared, calendars), calendars, period)
+      archive = Archive(read_listings(listings), declared, calendars, options.prefixes)
+      print_pick(archive, calendars, period)
     }
     :ensemble(listings, study) => {
       limit = study.members.map(text => read_member_limit(text))
       wanted = read_sheet(study.needs, text => needs.parse(text, calendars))
-      archive = Archive(read_listings(listings), declared, calendars)
+      archive = Archive(read_listings(listings), declared, calendars, options.prefixes)
       print_ensemble(archive, calendars, wanted, limit)
     }
   } catch io.Error(e) {

@@ -532,3 +532,164 @@ test "a need for a fixed field ends ensemble with 2, though the file is listed" 
     }
   })
 }
+
+fn monthly(folder: Str, year: Int) -> Text {
+  "{folder}/tas_Amon_NoLeap_hist_r1_gn_{year}01-{year}12.nc"
+}
+
+// Returns pick's row for all of a file that `monthly` names.
+fn monthly_row(folder: Str, year: Int) -> Text {
+  "NoLeap,hist,r1,Amon,tas,gn,noleap,read,{year}-01,{year}-12,12,0,11,{monthly(folder, year)}\n"
+}
+
+const disk = "/data/v1"
+const near = "https://near/v1"
+const far = "https://far/v1"
+
+test "pick takes each step from the best-ranked copy" with scenarios {
+  paths = [
+    monthly(far, 2000),
+    monthly(near, 2000),
+    monthly(disk, 2000),
+    monthly(far, 2001),
+    monthly(disk, 2001),
+    monthly(far, 2002),
+  ]
+
+  rows = monthly_row(near, 2000) + monthly_row(disk, 2001) + monthly_row(far, 2002)
+  with_tool(() => {
+    expect run_on("pick --prefer https://near/ --prefer /data/ --from 2000 --to 2002", paths)
+      == CommandResult { stdout: header + rows }
+  })
+}
+
+test "a preferred file splits a row" with scenarios {
+  whole = daily("Day360", "20000101-20011230", far)
+  february = daily("Day360", "20000201-20000230", disk)
+  with_tool(() => {
+    expect run_on("pick --prefer /data/ --from 2000 --to 2000", [whole, february])
+      == CommandResult {
+        stdout: header + """
+          Day360,hist,r1,day,tas,gn,360_day,read,2000-01-01,2000-01-30,30,0,29,{whole}
+          Day360,hist,r1,day,tas,gn,360_day,read,2000-02-01,2000-02-30,30,0,29,{february}
+          Day360,hist,r1,day,tas,gn,360_day,read,2000-03-01,2000-12-30,300,60,359,{whole}
+
+          """,
+      }
+  })
+}
+
+test "a preferred file doesn't beat a newer revision" with scenarios {
+  paths = [monthly(disk, 2000), monthly("https://far/v2", 2000)]
+  with_tool(() => {
+    expect run_on("pick --prefer /data/ --from 2000 --to 2000", paths)
+      == CommandResult { stdout: header + monthly_row("https://far/v2", 2000) }
+  })
+}
+
+test "copies of different ranks aren't a problem, nor is an unused prefix" with scenarios {
+  paths = [
+    monthly(far, 2000),
+    monthly(near, 2000),
+    monthly(disk, 2000),
+    monthly(far, 2001),
+    monthly(near, 2001),
+    monthly(far, 2002),
+  ]
+
+  with_tool(() => {
+    expect run_on("check --prefer /scratch/ --prefer /data/ --prefer https://near/", paths)
+      == CommandResult { stdout: "1 series, 6 usable files, 0 problems\n" }
+  })
+}
+
+test "copies of equal rank still overlap" with scenarios {
+  paths = [
+    monthly("/data/b/v1", 2000),
+    monthly("/data/a/v1", 2000),
+    monthly(far, 2000),
+    monthly(near, 2001),
+    monthly(far, 2001),
+  ]
+
+  (name, beats) = ("NoLeap hist r1 Amon tas gn", "is used, but isn't known to be newer than")
+  with_tool(() => {
+    expect run_on("check --prefer /data/ --prefer /data/b/ --prefer near", paths) == CommandResult {
+      exit_code: 1,
+      stdout: """
+        overlap: {name}, 2000-01 to 2000-12 (12 steps): {paths[1]} {beats} {paths[0]}
+        overlap: {name}, 2001-01 to 2001-12 (12 steps): {paths[4]} {beats} {paths[3]}
+        1 series, 5 usable files, 2 problems
+
+        """,
+    }
+  })
+}
+
+test "a preferred file that's left out isn't read, and hides no other" with scenarios {
+  paths = [
+    daily("NoLeap", "20000229-20001231", disk),
+    daily("NoLeap", "20000101-20001231", far),
+    daily("NoLeap", "20010101-20010228", far),
+  ]
+
+  with_tool(() => {
+    expect run_on("pick --prefer /data/ --from 2000-12 --to 2001-03", paths) == CommandResult {
+      exit_code: 1,
+      stdout: header + """
+        NoLeap,hist,r1,day,tas,gn,noleap,read,2000-12-01,2000-12-31,31,334,364,{paths[1]}
+        NoLeap,hist,r1,day,tas,gn,noleap,read,2001-01-01,2001-02-28,59,0,58,{paths[2]}
+        NoLeap,hist,r1,day,tas,gn,noleap,missing,2001-03-01,2001-03-31,31,,,
+
+        """,
+      stderr: """
+        suspect: NoLeap is declared noleap, but its files point to real (1 for, 0 against)
+        left out: {paths[0]}: 2000-02-29 isn't in the noleap calendar
+        missing: steps of 1 of 1 series
+
+        """,
+    }
+  })
+}
+
+test "rank chooses ensemble's files, but not its members or grids" with scenarios {
+  study = need_columns + "hist,Amon,tas,2000,2001\n"
+  paths: List<Text> = [
+    "{near}/tas_Amon_NoLeap_hist_r2_gn_200001-200112.nc",
+    "{near}/tas_Amon_NoLeap_hist_r1_gr_200001-200112.nc",
+    monthly(far, 2000),
+    monthly(far, 2001),
+    monthly(near, 2001),
+  ]
+
+  with_tool(() => {
+    expect run_ensemble("NoLeap,noleap", study, paths, "--prefer https://near/ --members 1")
+      == CommandResult { stdout: header + monthly_row(far, 2000) + monthly_row(near, 2001) }
+  })
+}
+
+test "ensemble judges the stamps of the files that are preferred" with scenarios {
+  study = need_columns + "hist,3hr,pr,2000,2001\n"
+  paths = [
+    three_hourly("pr", "200001010130-200112312230", far),
+    three_hourly("pr", "200101010000-200112312100", disk),
+  ]
+
+  with_tool(() => {
+    expect run_ensemble("NoLeap,noleap", study, paths, "--prefer https://far/").exit_code == 0
+    expect run_ensemble("NoLeap,noleap", study, paths, "--prefer /data/") == CommandResult {
+      exit_code: 1,
+      stdout: header,
+      stderr: "passed over: NoLeap r1: hist 3hr pr has mixed stamps\nno member meets every need\n",
+    }
+  })
+}
+
+test "an empty prefix ends each command with 2" with scenarios {
+  command = each("check", "pick --from 2000 --to 2000", "ensemble --needs needs.csv")
+  with_tool(() => {
+    write_file("needs.csv", need_columns + "hist,Amon,tas,2000,2000\n")
+    expect run_on("{command} --prefer /data/ --prefer=", [monthly(disk, 2000)])
+      == CommandResult { exit_code: 2, stderr: "modelcal: --prefer: can't be empty (see --help)\n" }
+  })
+}

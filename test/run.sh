@@ -31,6 +31,10 @@ expect_text out "1900-02-29 isn't in the real calendar"
 expect_exit 2 "$PROGRAM" check --calendars calendars.csv missing
 expect_text err 'no such file or folder'
 
+expect_exit 2 "$PROGRAM" check --calendars calendars.csv --prefer /data/ --prefer '' listing
+expect_text err --prefer
+test ! -s out
+
 expect_exit 0 "$PROGRAM" --help
 expect_text out usage
 
