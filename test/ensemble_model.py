@@ -121,7 +121,12 @@ for seed in range(150):
     reached.update(model.compare(arguments, model.random_listing(rng, archive), expected))
     reached.update(words for words in REASONS if any(words in line for line in expected[2]))
 
+    ranked = model.with_copies(rng, archive)
+    expected = expected_ensemble(ranked, needs, limit)
+    model.compare([*arguments, *ranked.options()], model.random_listing(rng, ranked), expected)
+    reached["preferred rows"] += any(f",{prefix}" in line for line in expected[1] for prefix in ranked.prefixes)
+
 # A change to how studies are drawn mustn't stop any outcome from being compared.
 OUTCOMES = ["0", "1", "empty", "bad name", "undeclared", "suspect", "left out", "overlap", NOBODY]
-for shown in [f"ensemble {outcome}" for outcome in OUTCOMES] + REASONS:
+for shown in [f"ensemble {outcome}" for outcome in OUTCOMES] + REASONS + ["preferred rows"]:
     assert reached[shown] >= 3, shown

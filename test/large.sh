@@ -46,3 +46,21 @@ printf 'experiment,table,variable,from,to\nhistorical,Amon,tas,2000,2000\nhistor
 test "$(grep -c ',read,' out)" = 200000
 test "$(tail -n 1 out | cut -d , -f 3)" = r199999i1p1f1
 test "$(grep -c "^passed over: .* pr isn't listed" err)" = 125000
+
+# 2,000 series of 100 years, each at two data nodes, and every other year on the disk.
+awk 'BEGIN {
+  for (year = 1900; year < 2000; year++) for (n = 0; n < 2000; n++) {
+    name = sprintf("v1/tas_day_A_historical_r%di1p1f1_gn_%d0101-%d1230.nc", n, year, year)
+    print "https://far/" name
+    print "https://near/" name
+    if (year % 2) print "/data/" name
+  }
+}' > copies
+prefer='--prefer /data/ --prefer https://near/'
+test "$("$PROGRAM" check -c calendars.csv $prefer copies)" = '2,000 series, 500,000 usable files, 0 problems'
+"$PROGRAM" pick -c calendars.csv $prefer --from 1900 --to 1999 copies > out
+test "$(grep -c ',/data/' out)" = 100000
+test "$(grep -c ',https://near/' out)" = 100000
+printf 'experiment,table,variable,from,to\nhistorical,day,tas,1900,1999\n' > needs.csv
+"$PROGRAM" ensemble -c calendars.csv $prefer --needs needs.csv copies > ensemble
+test "$(sort ensemble | cksum)" = "$(sort out | cksum)"

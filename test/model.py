@@ -24,6 +24,8 @@ REVISIONS = {
     "v0/": 0, "v8/": 8, "v9/": 9, "v10/": 10, "mirror/v10/": 10, "v12//": 12, "./v13/.//": 13,
     "": None, "v11/latest/": None, "v14/../": None,
 }
+SITES = ["/data/", "/data/b/", "https://near/", "https://far/"]
+PREFIXES = [*SITES, "https://", "/data", "near", "/DATA/", "v", "v1", "mirror/"]
 
 COLUMNS = "has a space, a tab or a comma"
 BAD_NAMES = {
@@ -135,8 +137,8 @@ def suspicion(model, files):
 
 
 class Archive:
-    def __init__(self, era, files_of, bad_names):
-        self.era, self.files_of, self.bad_names = era, files_of, bad_names
+    def __init__(self, era, files_of, bad_names, prefixes=()):
+        self.era, self.files_of, self.bad_names, self.prefixes = era, files_of, bad_names, prefixes
         self.declared = {series: files for series, files in sorted(files_of.items()) if series.model in DECLARED}
         self.usable = {
             series: [file for file in files if not fault_of(series, file)] for series, files in self.declared.items()
@@ -157,6 +159,12 @@ class Archive:
             lines += [f"left out: {path}: {fault}" for path, fault in faults if fault]
         return lines
 
+    def rank(self, file):
+        return [*(file.path.startswith(prefix) for prefix in self.prefixes), True].index(True)
+
+    def options(self):
+        return [word for prefix in self.prefixes for word in ("--prefer", prefix)]
+
     def steps_from(self, series, first, last):
         return [step for step in all_steps(CALENDAR_OF[series.model], self.era, series.table) if first <= step <= last]
 
@@ -168,7 +176,7 @@ class Archive:
         }
         files = sorted(index_in, key=lambda file: (file.first, -len(index_in[file]), file.path))
         source = {}
-        for file in sorted(files, key=lambda file: 1 if file.revision is None else -file.revision):
+        for file in sorted(files, key=lambda file: (1 if file.revision is None else -file.revision, self.rank(file))):
             for step in index_in[file]:
                 source.setdefault(step, file)
 
@@ -183,7 +191,7 @@ class Archive:
                 where = f"{place(series, run, winner.offsets[0])}: {winner.path}"
                 if loser.revision is not None and loser.revision != winner.revision:
                     overlaps.append((run[0], f"replaced: {where} replaces {loser.path}"))
-                else:
+                elif self.rank(winner) >= self.rank(loser):
                     overlaps.append((run[0], f"overlap: {where} is used, but isn't known to be newer than {loser.path}"))
 
         runs = [(file, run, file and [index_in[file][step] for step in run]) for file, run in runs_of(wanted)]
@@ -300,6 +308,21 @@ def random_archive(rng):
     return Archive(era, files_of, [name for name in BAD_NAMES if not is_sound and rng.random() < 0.1])
 
 
+def with_copies(rng, archive):
+    """Returns the archive with some of its files at other sites too, and some prefixes to prefer."""
+    def copies(files):
+        for file in files:
+            yield file
+            for site in rng.sample(SITES, rng.choice([0, 0, 1, 2])):
+                # A copy may be in another file's folder, so that unlike spans share a revision.
+                filed_as = rng.choice([file, *files])
+                folder = filed_as.path[:filed_as.path.rfind("/") + 1]
+                yield file._replace(path=site + folder + file.path.split("/")[-1], revision=filed_as.revision)
+
+    files_of = {series: list(dict.fromkeys(copies(files))) for series, files in archive.files_of.items()}
+    return Archive(archive.era, files_of, archive.bad_names, rng.choices(PREFIXES, k=rng.randint(1, 6)))
+
+
 def random_period(rng, era):
     """The ends are near those of months, and some periods have no days in some calendars."""
     days = days_in("real", era) + days_in("360_day", era)
@@ -332,23 +355,40 @@ def random_listing(rng, archive):
     return listing
 
 
+def missing_rows(lines):
+    return [line for line in lines if ",missing," in line]
+
+
 def main():
     write_calendars()
     reached = collections.Counter()
     for seed in range(100):
         print("seed", seed)
         rng = random.Random(seed)
-        archive = random_archive(rng)
-        listing = random_listing(rng, archive)
-        first, last = random_period(rng, archive.era)
-        reached.update(compare(["check"], listing, expected_check(archive)))
-        reached.update(compare(["pick", "--from", first, "--to", last], listing, expected_pick(archive, first, last)))
+        plain = random_archive(rng)
+        listing = random_listing(rng, plain)
+        first, last = random_period(rng, plain.era)
+        pick = ["pick", "--from", first, "--to", last]
+        reached.update(compare(["check"], listing, expected_check(plain)))
+        reached.update(compare(pick, listing, expected_pick(plain, first, last)))
+
+        ranked = with_copies(rng, plain)
+        listing = random_listing(rng, ranked)
+        expected = expected_pick(ranked, first, last)
+        compare(["check", *ranked.options()], listing, expected_check(ranked))
+        compare([*pick, *ranked.options()], listing, expected)
+
+        # The prefixes may change what's read, but never what's missing.
+        unranked = expected_pick(Archive(ranked.era, ranked.files_of, ranked.bad_names), first, last)
+        assert missing_rows(expected[1]) == missing_rows(unranked[1])
+        reached["other rows"] += expected[1] != unranked[1]
 
     # A change to how archives are drawn mustn't stop any outcome from being compared.
     in_both = ["0", "1", "empty", "bad name", "undeclared", "suspect", "left out", "overlap", "mixed stamps"]
     for command, others in {"check": ["gap", "replaced"], "pick": ["missing", "no days"]}.items():
         for shown in in_both + others:
             assert reached[f"{command} {shown}"] >= 3, (command, shown)
+    assert reached["other rows"] >= 20
 
 
 if __name__ == "__main__":
