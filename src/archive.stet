@@ -97,6 +97,7 @@ pub fn Archive.new(
     is_placed(id, files, result.all_series, result.undeclared, declarations)
   }
 
+  claim every one in result.all_series { one.is_ranked_by(prefixes) }
   claim every one in result.all_series { (old listing.by_series).has(one.id) }
   claim every i, one in result.all_series, j in 0..i { result.all_series[j].id != one.id }
   claim is_permutation(result.bad_lines, old listing.bad_lines)

@@ -8,7 +8,7 @@ pub data Offer { span: Span, revision: Int, rank: Size }
 pub data Piece { span: Span, source: Size? }
 
 // The piece is missing only if nobody offers any of it. Otherwise its source has all of it, and
-// nothing newer has any of it.
+// nothing newer has any of it, nor anything that's as new and better ranked.
 pub spec fn is_well_chosen(piece: Piece, offers: [Offer]) -> Bool {
   match piece.source {
     none => every offer in offers { not meet(offer.span, piece.span) }
@@ -16,7 +16,10 @@ pub spec fn is_well_chosen(piece: Piece, offers: [Offer]) -> Bool {
       and offers[source].span.start <= piece.span.start
       and piece.span.end <= offers[source].span.end
       and every offer in offers {
-        if meet(offer.span, piece.span) { offer.revision <= offers[source].revision }
+        if meet(offer.span, piece.span) {
+          offer.revision < offers[source].revision
+            or (offer.revision == offers[source].revision and offer.rank >= offers[source].rank)
+        }
       }
   }
 }

@@ -69,6 +69,17 @@ pub spec fn Series.is_made_of(self, listing: [ListedFile], declaration: Declarat
     )
 }
 
+// Each file has the rank of the first prefix that its path begins with, or else the last rank.
+pub spec fn Series.is_ranked_by(self, prefixes: [Text]) -> Bool {
+  opaque
+
+  every file in @files {
+    file.rank <= prefixes.size
+      and (file.rank == prefixes.size or file.listed.path.starts_with(prefixes[file.rank]))
+      and every earlier in 0..file.rank { not file.listed.path.starts_with(prefixes[earlier]) }
+  }
+}
+
 pub fn Series.new(
   take id: SeriesId,
   take listing: List<ListedFile>,
@@ -80,6 +91,7 @@ pub fn Series.new(
   claim result.id == old id and result.calendar.kind == declaration.kind
   claim result.files.size + result.left_out.size == old listing.size
   claim result.is_made_of(old listing, declaration)
+  claim result.is_ranked_by(prefixes)
 
   calendar = calendars.of(declaration.kind)
   var files = List<File>(), left_out = List<LeftOut>()
@@ -152,6 +164,7 @@ pub spec fn Series.is_cover(self, pieces: [Piece], period: Span) -> Bool {
     and coverage.are_in_order(pieces)
     and @holds_its_steps(pieces)
     and @has_nothing_better(pieces)
+    and @has_nothing_nearer(pieces)
 }
 
 // Nobody is sent to a file for a step that it lacks.
@@ -168,6 +181,15 @@ spec fn Series.has_nothing_better(self, pieces: [Piece]) -> Bool {
       piece.source is some(source)
         and source < @files.size
         and @files[source].listed.revision >= file.listed.revision
+    }
+  }
+}
+
+// Nobody is sent to a file for a step that a better-ranked one has in the same revision.
+spec fn Series.has_nothing_nearer(self, pieces: [Piece]) -> Bool {
+  every piece in pieces, step in piece.span.start..piece.span.end, file in @files {
+    if file.span.has(step) and piece.source is some(source) and source < @files.size {
+      file.listed.revision != @files[source].listed.revision or @files[source].rank <= file.rank
     }
   }
 }
