@@ -234,3 +234,55 @@ pub proof fn whole_cover(one: Series, pieces: [Piece], period: Span) {
     }
   }
 }
+
+spec fn is_missing(pieces: [Piece], step: Int) -> Bool {
+  any piece in pieces { piece.source is none and piece.span.has(step) }
+}
+
+// Two series that are made of one listing miss the same steps, however their files are ranked.
+pub proof fn ranks_change_nothing_missing(
+  one: Series,
+  other: Series,
+  listing: [ListedFile],
+  declaration: Declaration,
+  period: Span,
+  pieces: [Piece],
+  other_pieces: [Piece],
+  step: Int,
+) {
+  require one.calendar == other.calendar
+  require one.is_made_of(listing, declaration) and other.is_made_of(listing, declaration)
+  require one.is_cover(pieces, period) and other.is_cover(other_pieces, period)
+  claim is_missing(pieces, step) == is_missing(other_pieces, step)
+
+  holds_what_is_listed(one, listing, declaration, step)
+  holds_what_is_listed(other, listing, declaration, step)
+  misses_what_no_file_holds(one, pieces, period, step)
+  misses_what_no_file_holds(other, other_pieces, period, step)
+}
+
+proof fn holds_what_is_listed(
+  one: Series,
+  listing: [ListedFile],
+  declaration: Declaration,
+  step: Int,
+) {
+  require one.is_made_of(listing, declaration)
+  claim one.holds(step) == any listed in listing {
+    axis = axis_of(listed, one.calendar)
+    is_usable(listed, one.calendar, declaration)
+      and axis.steps_before(listed.first) <= step <= axis.steps_before(listed.last)
+  }
+
+  prove every listed: ListedFile {
+    one.files.map(file => file.listed).has(listed)
+      == (listing.has(listed) and is_usable(listed, one.calendar, declaration))
+  }
+}
+
+proof fn misses_what_no_file_holds(one: Series, pieces: [Piece], period: Span, step: Int) {
+  require one.is_cover(pieces, period)
+  claim is_missing(pieces, step) == (period.has(step) and not one.holds(step))
+
+  prove (pieces.count(piece => piece.span.has(step)) > 0) == period.has(step)
+}
