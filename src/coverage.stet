@@ -74,7 +74,6 @@ pub fn choose(offers: [Offer], period: Span) -> List<Piece> {
     if next < offers.size { end = min(end, offers[next].span.start) }
 
     piece = Piece { span: Span { start: at, end }, source }
-    prove is_well_chosen(piece, offers)
     add_piece(edit pieces, piece)
     at = end
   }

@@ -258,6 +258,8 @@ pub proof fn ranks_change_nothing_missing(
   holds_what_is_listed(one, listing, declaration, step)
   holds_what_is_listed(other, listing, declaration, step)
   misses_what_no_file_holds(one, pieces, period, step)
+
+  // The other's missing steps also depend only on what's listed.
   misses_what_no_file_holds(other, other_pieces, period, step)
 }
 
