@@ -20,4 +20,4 @@ for command, shown in examples:
     exit_codes.append(done.returncode)
 
 # The check has problems to show, and the others have none.
-assert exit_codes == [1, 0, 0, 0], exit_codes
+assert exit_codes == [1, 0, 0, 0, 0], exit_codes
