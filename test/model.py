@@ -5,6 +5,7 @@ The model writes out every time step of every file, and then looks each wanted s
 that check and pick print, and their exit codes. It has its own calendars, and doesn't ask Python's.
 """
 import collections
+import concurrent.futures
 import csv
 import functools
 import io
@@ -359,29 +360,37 @@ def missing_rows(lines):
     return [line for line in lines if ",missing," in line]
 
 
+def try_seed(seed):
+    """Returns what kinds of thing its runs showed."""
+    rng = random.Random(seed)
+    plain = random_archive(rng)
+    listing = random_listing(rng, plain)
+    first, last = random_period(rng, plain.era)
+    pick = ["pick", "--from", first, "--to", last]
+    shown = compare(["check"], listing, expected_check(plain))
+    shown |= compare(pick, listing, expected_pick(plain, first, last))
+
+    ranked = with_copies(rng, plain)
+    listing = random_listing(rng, ranked)
+    expected = expected_pick(ranked, first, last)
+    compare(["check", *ranked.options()], listing, expected_check(ranked))
+    compare([*pick, *ranked.options()], listing, expected)
+
+    # The prefixes may change what's read, but never what's missing.
+    unranked = expected_pick(Archive(ranked.era, ranked.files_of, ranked.bad_names), first, last)
+    assert missing_rows(expected[1]) == missing_rows(unranked[1])
+    if expected[1] != unranked[1]:
+        shown.add("other rows")
+    return shown
+
+
 def main():
     write_calendars()
     reached = collections.Counter()
-    for seed in range(100):
-        print("seed", seed)
-        rng = random.Random(seed)
-        plain = random_archive(rng)
-        listing = random_listing(rng, plain)
-        first, last = random_period(rng, plain.era)
-        pick = ["pick", "--from", first, "--to", last]
-        reached.update(compare(["check"], listing, expected_check(plain)))
-        reached.update(compare(pick, listing, expected_pick(plain, first, last)))
-
-        ranked = with_copies(rng, plain)
-        listing = random_listing(rng, ranked)
-        expected = expected_pick(ranked, first, last)
-        compare(["check", *ranked.options()], listing, expected_check(ranked))
-        compare([*pick, *ranked.options()], listing, expected)
-
-        # The prefixes may change what's read, but never what's missing.
-        unranked = expected_pick(Archive(ranked.era, ranked.files_of, ranked.bad_names), first, last)
-        assert missing_rows(expected[1]) == missing_rows(unranked[1])
-        reached["other rows"] += expected[1] != unranked[1]
+    with concurrent.futures.ProcessPoolExecutor(max_workers=4) as pool:
+        for seed, trial in enumerate([pool.submit(try_seed, seed) for seed in range(100)]):
+            print("seed", seed)
+            reached.update(trial.result())
 
     # A change to how archives are drawn mustn't stop any outcome from being compared.
     in_both = ["0", "1", "empty", "bad name", "undeclared", "suspect", "left out", "overlap", "mixed stamps"]
