@@ -533,13 +533,14 @@ test "a need for a fixed field ends ensemble with 2, though the file is listed" 
   })
 }
 
-fn monthly(folder: Str, year: Int) -> Text {
-  "{folder}/tas_Amon_NoLeap_hist_r1_gn_{year}01-{year}12.nc"
+fn monthly(folder: Str, year: Int, variable: Str = "tas") -> Text {
+  "{folder}/{variable}_Amon_NoLeap_hist_r1_gn_{year}01-{year}12.nc"
 }
 
 // Returns pick's row for all of a file that `monthly` names.
-fn monthly_row(folder: Str, year: Int) -> Text {
-  "NoLeap,hist,r1,Amon,tas,gn,noleap,read,{year}-01,{year}-12,12,0,11,{monthly(folder, year)}\n"
+fn monthly_row(folder: Str, year: Int, variable: Str = "tas") -> Text {
+  path = monthly(folder, year, variable)
+  "NoLeap,hist,r1,Amon,{variable},gn,noleap,read,{year}-01,{year}-12,12,0,11,{path}\n"
 }
 
 const disk = "/data/v1"
@@ -691,5 +692,46 @@ test "an empty prefix ends each command with 2" with scenarios {
     write_file("needs.csv", need_columns + "hist,Amon,tas,2000,2000\n")
     expect run_on("{command} --prefer /data/ --prefer=", [monthly(disk, 2000)])
       == CommandResult { exit_code: 2, stderr: "modelcal: --prefer: can't be empty (see --help)\n" }
+  })
+}
+
+fn overlap_line(variable: Str, winner: Str, loser: Str) -> Text {
+  "overlap: NoLeap hist r1 Amon {variable} gn, 2000-01 to 2000-12 (12 steps): "
+    + "{winner} is used, but isn't known to be newer than {loser}"
+}
+
+test "rank settles an overlap only within one known revision" with scenarios {
+  paths = [
+    monthly("/data/files/d20190101", 2000, "pr"),
+    monthly("https://far/files/d20200101", 2000, "pr"),
+    monthly(disk, 2000, "psl"),
+    monthly(far, 2000, "psl"),
+    monthly(disk, 2000),
+    monthly("https://far/latest", 2000),
+  ]
+
+  with_tool(() => {
+    expect run_on("check --prefer /data/", paths) == CommandResult {
+      exit_code: 1,
+      stdout: """
+        {overlap_line("pr", paths[0], paths[1])}
+        {overlap_line("tas", paths[4], paths[5])}
+        3 series, 6 usable files, 2 problems
+
+        """,
+    }
+  })
+}
+
+test "pick and ensemble warn of an outranked file that has no revision" with scenarios {
+  command = each("pick --from 2000 --to 2000", "ensemble --needs needs.csv")
+  paths = [monthly(disk, 2000), monthly("https://far/latest", 2000)]
+  with_tool(() => {
+    write_file("needs.csv", need_columns + "hist,Amon,tas,2000,2000\n")
+    expect run_on("{command} --prefer /data/", paths) == CommandResult {
+      exit_code: 1,
+      stdout: header + monthly_row(disk, 2000),
+      stderr: "{overlap_line("tas", paths[0], paths[1])}\n",
+    }
   })
 }
