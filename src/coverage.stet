@@ -24,7 +24,7 @@ pub spec fn is_well_chosen(piece: Piece, offers: [Offer]) -> Bool {
   }
 }
 
-spec fn meet(a: Span, b: Span) -> Bool { max(a.start, b.start) < min(a.end, b.end) }
+pub spec fn meet(a: Span, b: Span) -> Bool { max(a.start, b.start) < min(a.end, b.end) }
 
 // Each step of the period is in exactly one piece, and no other step is in any.
 pub spec fn divides(pieces: [Piece], period: Span) -> Bool {
@@ -95,6 +95,13 @@ pub data Overlap { span: Span, winner: Size, loser: Size }
 
 // `pieces` is what `choose` gave for these offers. The result is in order of time.
 pub fn overlaps(offers: [Offer], pieces: [Piece]) -> List<Overlap> {
+  proved require are_in_order(pieces)
+  claim every loser, offer in offers, piece in pieces {
+    if meet(offer.span, piece.span) and piece.source is some(winner) and winner != loser {
+      any overlap in result { overlap.winner == winner and overlap.loser == loser }
+    }
+  }
+
   var found = List<Overlap>()
   for loser, offer in offers {
     first = pieces.partition_point(piece => piece.span.end <= offer.span.start)

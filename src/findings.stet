@@ -4,7 +4,7 @@ import ./archive { Archive }
 import ./calendars { Calendars, Kind }
 import ./coverage { Overlap, Piece }
 import ./declarations { gregorian_start }
-import ./names { SeriesId, no_revision }
+import ./names { ListedFile, SeriesId, no_revision }
 import ./series { Reason, Series }
 import ./signs
 import ./spans { Span }
@@ -68,6 +68,41 @@ spec fn is_place(text: Str, one: Series, span: Span, offset: Int) -> Bool {
   }
 }
 
+// A file that loses a step of these pieces has an overlap, unless it's known to be no newer than
+// the winner.
+pub spec fn has_all_overlaps(found: [Finding], one: Series, pieces: [Piece]) -> Bool {
+  every winner: ListedFile, loser: ListedFile {
+    if loses_a_step(loser, winner, one, pieces) and not is_known_no_newer(loser, winner) {
+      any finding in found {
+        finding.topic == :overlap and names_both(finding.detail, winner, loser)
+      }
+    }
+  }
+}
+
+spec fn loses_a_step(loser: ListedFile, winner: ListedFile, one: Series, pieces: [Piece]) -> Bool {
+  opaque
+
+  any piece in pieces, index, file in one.files {
+    file.listed == loser
+      and coverage.meet(file.span, piece.span)
+      and piece.source is some(source)
+      and source != index
+      and source < one.files.size
+      and one.files[source].listed == winner
+  }
+}
+
+spec fn is_known_no_newer(file: ListedFile, other: ListedFile) -> Bool {
+  0 <= file.revision <= other.revision
+}
+
+spec fn names_both(text: Str, winner: ListedFile, loser: ListedFile) -> Bool {
+  opaque
+
+  text.ends_with(": {winner.path} is used, but isn't known to be newer than {loser.path}")
+}
+
 // A report with no problem in it means that no file is unused and no step is lacking.
 pub proof fn all_is_well(found: [Finding], archive: Archive) {
   claim if (every finding in found { not finding.topic.is_problem })
@@ -96,6 +131,10 @@ pub fn check(archive: Archive, calendars: Calendars) -> List<Finding> {
     if one.extent() is some(extent) and not one.is_stamped_alike(one.cover(extent)) {
       any finding in result { finding.topic == :mixed_stamps }
     }
+  }
+
+  claim every one in archive.all_series {
+    if one.extent() is some(extent) { has_all_overlaps(result, one, one.cover(extent)) }
   }
 
   var found = doubts(archive, calendars)
@@ -191,9 +230,20 @@ proof fn missing_pieces_are_gaps(one: Series, pieces: [Piece]) {
 }
 
 pub fn overlaps(one: Series, pieces: [Piece]) -> List<Finding> {
+  proved require coverage.are_in_order(pieces)
   claim every finding in result { finding.topic is :overlap | :replaced }
+  claim has_all_overlaps(result, one, pieces)
 
-  coverage.overlaps(one.offers(), pieces).filter_map(overlap => describe_overlap(one, overlap))
+  losses = coverage.overlaps(one.offers(), pieces)
+  prove every winner: ListedFile, loser: ListedFile {
+    if loses_a_step(loser, winner, one, pieces) {
+      any loss in losses {
+        one.files.get(loss.winner)?.listed == winner and one.files.get(loss.loser)?.listed == loser
+      }
+    }
+  }
+
+  losses.filter_map(overlap => describe_overlap(one, overlap))
 }
 
 // Returns none if the winner is better ranked, unless it replaces an older revision.

@@ -92,6 +92,17 @@ pub spec fn Pick.is_stamped_alike(self, one: Series) -> Bool {
   }
 }
 
+// A file that loses a step to one of the rows is known to be no newer, or has a warning.
+spec fn Pick.has_all_overlaps(self, one: Series) -> Bool {
+  opaque
+
+  any pieces: List<Piece> {
+    findings.has_all_overlaps(@warnings, one, pieces)
+      and @rows.size == pieces.size
+      and every i, piece in pieces { @rows[i].shows(piece, one) }
+  }
+}
+
 // Every time in the period is in a step that a usable file has.
 pub spec fn is_covered(one: Series, period: Period) -> Bool {
   opaque
@@ -125,6 +136,7 @@ pub fn Pick.new(one: Series, period: Period) -> Pick {
   claim result.answers(one, period)
   claim if result.is_complete() { is_covered(one, period) }
   claim result.is_stamped_alike(one) or result.warnings.any(warning => warning.topic.is_problem)
+  claim result.has_all_overlaps(one)
   claim if is_whole(one, period) { result.is_all_of(one, period) }
 
   // Nobody is told to read past either end of a file, or to read nothing.
