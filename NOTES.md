@@ -18,6 +18,7 @@
 11. No complete member is left out, except by `--members`.
 12. A member's variable in one table never changes grid between needs.
 13. `--prefer` never changes which steps are missing.
+14. A file that loses a step goes without an `overlap` line only if it's known to be no newer than the winner.
 
 ## Other rules
 - File names are CMIP6's, and a file's revision comes from the folder that it's in, such as `v20190624`.
@@ -34,8 +35,8 @@
 - `--prefer` changes which files win, so it can bring or end a series' mixed stamps, and with that change whether it meets a need. It doesn't change the order of members or grids.
 - Revisions are compared as numbers. `v2//NAME` and `v2/./NAME` are in the folder `v2`. A file that isn't directly in a `vNUMBER` folder loses to any that is, and that's reported as an `overlap`. So are copies of one file at two paths of equal rank.
 - A file's rank is that of the first `--prefer` that its trimmed path begins with, byte for byte. Files that match none share the last rank. An empty prefix stops the command with 2.
-- Within one revision, the best-ranked file wins an overlap, then the one that starts first, then the longer one, then the path that sorts first. It's reported as a problem, unless rank settled it.
-- A file that loses a step to a better-ranked one gets no `overlap` line for it, even if it has no revision. An older revision gets its `replaced` line whatever the ranks are.
+- Within one revision, or among files that have none, the best-ranked file wins an overlap, then the one that starts first, then the longer one, then the path that sorts first. It's reported as a problem, unless rank settled it within one known revision.
+- An older revision gets its `replaced` line whatever the ranks are.
 - An older revision may fill a hole in a newer one, and that isn't a problem. If a publisher withdrew those steps on purpose, the old file has to come out of the listing.
 - An overlap is reported against the file that wins it, and not between two that both lose.
 - `standard` and `gregorian` are Julian before 1582-10-15, and Python's calendar isn't. So such a model's daily or finer file that starts earlier is left out and reported. Periods and missing days before then are counted as Python counts them, so a Julian leap day such as 1500-02-29 is in no period.

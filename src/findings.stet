@@ -246,15 +246,16 @@ pub fn overlaps(one: Series, pieces: [Piece]) -> List<Finding> {
   losses.filter_map(overlap => describe_overlap(one, overlap))
 }
 
-// Returns none if the winner is better ranked, unless it replaces an older revision.
+// Returns none if both are of one known revision, and the winner is better ranked.
 fn describe_overlap(one: Series, overlap: Overlap) -> Finding? {
   winner = one.files[overlap.winner].listed
   loser = one.files[overlap.loser].listed
 
   // A file with no revision loses, but nothing says that it's the older one.
-  is_replaced = loser.revision != no_revision and loser.revision < winner.revision
+  has_revision = loser.revision != no_revision
+  is_replaced = has_revision and loser.revision < winner.revision
   is_outranked = one.files[overlap.winner].rank < one.files[overlap.loser].rank
-  if is_outranked and not is_replaced { return none }
+  if is_outranked and has_revision and loser.revision == winner.revision { return none }
 
   where_it_is = place(one, overlap.span, one.axis().offset_of(winner.first))
   if is_replaced {

@@ -90,9 +90,14 @@ fn january_in(folder: Str) -> Text { daily("Real", "20000101-20000131", folder) 
 
 const january = "Real hist r1 day tas gn, 2000-01-01 to 2000-01-31 (31 steps)"
 
-test "a file that loses to a better-ranked one has no overlap line" {
-  expect report([january_in("near/v1"), january_in(each("far/v1", "far"))], ["near/"]).is_empty()
-  expect report([january_in("near"), january_in("far")], ["near/"]).is_empty()
+test "a file that loses to a better-ranked one of its revision has no overlap line" {
+  expect report([january_in("near/v1"), january_in("far/v1")], ["near/"]).is_empty()
+}
+
+test "a file with no revision has an overlap line, though the winner is better ranked" {
+  (near, far) = (january_in(each("near/v1", "near")), january_in("far"))
+  expect report([near, far], ["near/"])
+    == ["overlap: {january}: {near} is used, but isn't known to be newer than {far}"]
 }
 
 test "an older revision is replaced, whichever file is preferred" {

@@ -192,7 +192,7 @@ class Archive:
                 where = f"{place(series, run, winner.offsets[0])}: {winner.path}"
                 if loser.revision is not None and loser.revision != winner.revision:
                     overlaps.append((run[0], f"replaced: {where} replaces {loser.path}"))
-                elif self.rank(winner) >= self.rank(loser):
+                elif loser.revision is None or self.rank(winner) >= self.rank(loser):
                     overlaps.append((run[0], f"overlap: {where} is used, but isn't known to be newer than {loser.path}"))
 
         runs = [(file, run, file and [index_in[file][step] for step in run]) for file, run in runs_of(wanted)]
