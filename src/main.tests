@@ -735,3 +735,22 @@ test "pick and ensemble warn of an outranked file that has no revision" with sce
     }
   })
 }
+
+test "revisions are numbers of any size" with scenarios {
+  (nines, one_more) = ("v{"9".repeat(23)}", "v1{"0".repeat(23)}")
+  paths = [
+    monthly("/data/{nines}", 2000, "pr"),
+    monthly(one_more, 2000, "pr"),
+    monthly(disk, 2000, "psl"),
+    monthly("v{"0".repeat(23)}1", 2000, "psl"),
+    monthly(disk, 2000),
+    monthly(nines, 2000),
+  ]
+
+  rows =
+    monthly_row(one_more, 2000, "pr") + monthly_row(disk, 2000, "psl") + monthly_row(nines, 2000)
+  with_tool(() => {
+    expect run_on("pick --prefer /data/ --from 2000 --to 2000", paths)
+      == CommandResult { stdout: header + rows }
+  })
+}
