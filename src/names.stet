@@ -62,9 +62,11 @@ spec fn parent_name(path: [u8]) -> [u8] {
   folder_of(path).parts('/').last_where(name => name != "" and name != ".") else ""
 }
 
+// A spec's Int has no limit.
 spec fn revision_in(folder_name: [u8]) -> Int {
-  if folder_name.starts_with("v") and folder_name[1..].parse_digits(10) is some(number) {
-    number
+  digits = folder_name.strip_prefix("v") else return -1
+  if digits.size > 0 and (every c in digits { c.is_digit() }) {
+    value_of_digits(digits, 10)
   } else {
     -1
   }
