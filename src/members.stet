@@ -1,5 +1,6 @@
 // Ensemble members, and the order that they're chosen in.
 import ./names { SeriesId }
+import ./numbers { Number }
 
 // One member has a run in each experiment.
 pub data Member { model: Text, label: Text }
@@ -11,29 +12,19 @@ pub fn in_order(members: [Member]) -> List<Member> {
   claim is_permutation(result, members)
 
   members.sorted_by(member => {
-    numbers = numbers_in(member.label)
-    (member.model[..], numbers is none, numbers else [], member.label[..])
+    found = numbers_in(member.label)
+    (member.model[..], found is none, found else [], member.label[..])
   })
 }
 
-// A number may be too long for an Int. With no leading zeros, the one with more digits is larger.
-data Number { digit_count: Int, digits: Text }
-
-Number is Ordered
-
-const digit_bytes = ascii_set("0123456789")
-
 fn numbers_in(label: Str) -> List<Number>? {
-  var numbers = List<Number>(), rest = label
+  var found = List<Number>(), rest = label
   for letter in ["r", "i", "p", "f"] {
     text = try rest.strip_prefix(letter)
-    end = text.skip(0, digit_bytes)
-    if end == 0 { return none }
-
-    digits = text[text.skip(0, "0")..end]
-    numbers.push(Number { digit_count: digits.size, digits })
+    end = text.skip(0, numbers.digit_bytes)
+    found.push(try numbers.parse(text[..end]))
     rest = text[end..]
   }
 
-  if rest.is_empty() { numbers } else { none }
+  if rest.is_empty() { found } else { none }
 }
