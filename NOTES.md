@@ -33,7 +33,7 @@
 - A file's stamping is how many minutes into its step its first time falls. Only files that win a step are compared: anywhere in the series for `check`, and inside the period for `pick`. A series gets at most one `mixed stamps` line, after its `gap`, `overlap` and `replaced` lines. It names the file that wins the earliest step, and the one that wins the earliest step that's stamped otherwise.
 - `ensemble` compares stamps within each need only, even if two needs are for one series.
 - `--prefer` changes which files win, so it can bring or end a series' mixed stamps, and with that change whether it meets a need. It doesn't change the order of members or grids.
-- Revisions are compared as numbers. `v2//NAME` and `v2/./NAME` are in the folder `v2`. A file that isn't directly in a `vNUMBER` folder loses to any that is, and that's reported as an `overlap`. So are copies of one file at two paths of equal rank.
+- Revisions are compared as numbers of any size, so `v01` equals `v1`. `v2//NAME` and `v2/./NAME` are in the folder `v2`. A file that isn't directly in a `vNUMBER` folder loses to any that is, and that's reported as an `overlap`. So are copies of one file at two paths of equal rank.
 - A file's rank is that of the first `--prefer` that its trimmed path begins with, byte for byte. Files that match none share the last rank. An empty prefix stops the command with 2.
 - Within one revision, or among files that have none, the best-ranked file wins an overlap, then the one that starts first, then the longer one, then the path that sorts first. It's reported as a problem, unless rank settled it within one known revision.
 - An older revision gets its `replaced` line whatever the ranks are.

@@ -1,8 +1,9 @@
 // Chooses a file for each step of a period. Steps are just numbers here.
+import ./names { Revision }
 import ./spans { Span }
 
 // What one file has to offer. A lower rank is better.
-pub data Offer { span: Span, revision: Int, rank: Size }
+pub data Offer { span: Span, revision: read Revision, rank: Size }
 
 // Steps in a row that come from one offer, which `source` is the index of, or that are missing.
 pub data Piece { span: Span, source: Size? }
@@ -16,12 +17,15 @@ pub spec fn is_well_chosen(piece: Piece, offers: [Offer]) -> Bool {
       and offers[source].span.start <= piece.span.start
       and piece.span.end <= offers[source].span.end
       and every offer in offers {
-        if meet(offer.span, piece.span) {
-          offer.revision < offers[source].revision
-            or (offer.revision == offers[source].revision and offer.rank >= offers[source].rank)
-        }
+        if meet(offer.span, piece.span) { is_no_better(offer, offers[source]) }
       }
   }
+}
+
+spec fn is_no_better(offer: Offer, other: Offer) -> Bool {
+  opaque
+
+  offer.revision < other.revision or (offer.revision == other.revision and offer.rank >= other.rank)
 }
 
 pub spec fn meet(a: Span, b: Span) -> Bool { max(a.start, b.start) < min(a.end, b.end) }
@@ -67,6 +71,9 @@ pub fn choose(offers: [Offer], period: Span) -> List<Piece> {
 
     open.retain(index => offers[index].span.end > at)
     source: Size? = open.max_by(index => (offers[index].revision, -offers[index].rank))
+    prove every index in open {
+      source is some(best) and is_no_better(offers[index], offers[best])
+    }
 
     // The choice stands until its source ends or another offer starts.
     var end = period.end
@@ -74,6 +81,7 @@ pub fn choose(offers: [Offer], period: Span) -> List<Piece> {
     if next < offers.size { end = min(end, offers[next].span.start) }
 
     piece = Piece { span: Span { start: at, end }, source }
+    prove is_well_chosen(piece, offers)
     add_piece(edit pieces, piece)
     at = end
   }

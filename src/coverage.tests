@@ -1,5 +1,9 @@
+// The tests number these from -1.
+const revisions: List<Revision> =
+  ["latest", "v0", "v1", "v2"].map(folder => names.revision_of(folder))
+
 fn offer(start: Int, end: Int, revision: Int, rank: Size = 0) -> Offer {
-  Offer { span: Span { start, end }, revision, rank }
+  Offer { span: Span { start, end }, revision: revisions[revision + 1], rank }
 }
 
 fn piece(start: Int, end: Int, source: Size?) -> Piece {
@@ -44,9 +48,10 @@ test "matches a choice that's made one step at a time" (
   period_start: Small,
   period_count: Small,
 ) {
-  offers = drawn
-    .sorted_by(each_offer => each_offer.0)
-    .map(((start, extra, revision, rank)) => offer(start, start + extra + 1, revision, rank))
+  by_start = drawn.sorted_by(each_offer => each_offer.0)
+  offers = by_start.map(
+    ((start, extra, revision, rank)) => offer(start, start + extra + 1, revision, rank)
+  )
   period = Span { start: period_start, end: period_start + period_count }
 
   var expected_sources = List<Size?>(), expected_losses = List<(Int, Int, Int)>()
@@ -54,7 +59,7 @@ test "matches a choice that's made one step at a time" (
     holders = List
       .filled_by(offers.size, i => Size(i))
       .filter(i => offers[i].span.start <= step and step < offers[i].span.end)
-      .sorted_by(i => (-offers[i].revision, offers[i].rank, i))
+      .sorted_by(i => (-by_start[i].2, offers[i].rank, i))
     expected_sources.push(holders.first())
     for at in 1..holders.size { expected_losses.push((step, holders[0], holders[at])) }
   }

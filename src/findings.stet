@@ -94,7 +94,7 @@ spec fn loses_a_step(loser: ListedFile, winner: ListedFile, one: Series, pieces:
 }
 
 spec fn is_known_no_newer(file: ListedFile, other: ListedFile) -> Bool {
-  0 <= file.revision <= other.revision
+  file.revision != no_revision and file.revision <= other.revision
 }
 
 spec fn names_both(text: Str, winner: ListedFile, loser: ListedFile) -> Bool {

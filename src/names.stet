@@ -2,6 +2,7 @@
 // …/v20190624/tas_day_UKESM1-0-LL_historical_r1i1p1f2_gn_18500101-19491230.nc.
 // No calendar is known here, so February 30 is as good as any other date.
 import ./calendars { Date, Day, Month, Year }
+import ./numbers { Number }
 
 pub data Run { model: Text, experiment: Text, member: Text }
 
@@ -28,18 +29,35 @@ pub type MinuteOfDay = Int where 0 <= it < 24 * 60
 pub data Stamp { date: Date, minute: MinuteOfDay }
 
 // A revision is the number in a folder's name, such as v20190624. A higher one is newer.
-pub const no_revision = -1
+pub type Revision { is_known: Bool, number: Number }
+  claim @is_known or @number == numbers.zero
+
+Revision is Ordered
+
+// This is lower than any other.
+pub const no_revision = Revision { is_known: false, number: numbers.zero }
+
+spec fn Revision.value(self) -> Int {
+  if @is_known { @number.value() } else { -1 }
+}
+
+pub proof fn revisions_compare_by_value(a: Revision, b: Revision) {
+  claim (a < b) == (a.value() < b.value()) and (a == b) == (a.value() == b.value())
+  claim (a == no_revision) == (a.value() < 0)
+
+  numbers.compare_by_value(a.number, b.number)
+}
 
 pub type ListedFile {
   pub readonly path: Text,
   pub readonly series: SeriesId,
-  pub readonly revision: Int,
+  pub readonly revision: Revision,
   pub readonly first: Stamp,
   pub readonly last: Stamp,
 }
   // The series, the dates and the revision are the ones that the path spells.
   claim is_name_of(last_name(@path), @series, @first, @last)
-  claim @revision == revision_in(parent_name(@path))
+  claim @revision.value() == revision_in(parent_name(@path))
 
   claim is_one_column(@path)
 
@@ -213,10 +231,11 @@ fn split_path(path: Str) -> (Str, Str) {
 }
 
 // "v2/" and "v2/." are the folder v2 too.
-fn revision_of(folder: Str) -> Int {
+pub fn revision_of(folder: Str) -> Revision {
   name = folder.split('/').list().last_where(part => part != "" and part != ".") else ""
   digits = name.strip_prefix("v") else return no_revision
-  digits.parse_digits(10) else no_revision
+  number = numbers.parse(digits) else return no_revision
+  Revision { is_known: true, number }
 }
 
 // A table's name has its frequency in it, as Amon and 6hrLev do. AERhr lacks its 1, and

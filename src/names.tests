@@ -1,12 +1,16 @@
 fn file_at(path: Str) -> ListedFile { parse(path) else panic("it has time steps") }
 
+fn revision(digits: Str) -> Revision {
+  Revision { is_known: true, number: numbers.parse(digits) else panic("it's digits") }
+}
+
 test "a path gives its series, revision and dates" {
   path = "CMIP6/gn/v20190624/ua_3hr_UKESM1-0-LL_ssp585_r2i1p1f2_gn_201501010130-204902302230.nc"
   run = Run { model: "UKESM1-0-LL", experiment: "ssp585", member: "r2i1p1f2" }
   expect file_at(path) == ListedFile {
     path,
     series: SeriesId { run, table_id: "3hr", variable: "ua", grid: "gn", frequency: :three_hourly },
-    revision: 20190624,
+    revision: revision("20190624"),
     first: Stamp { date: Date { year: 2015, month: 1, day: 1 }, minute: 90 },
     last: Stamp { date: Date { year: 2049, month: 2, day: 30 }, minute: 22 * 60 + 30 },
   }
@@ -14,15 +18,16 @@ test "a path gives its series, revision and dates" {
 
 test "only the folder that a file is in gives its revision" {
   name = "tas_Amon_M_historical_r1_gn_185001-185012.nc"
-  expect file_at("v3/{name}").revision == 3
-  expect file_at("https://example.org/v1/v20200101/{name}").revision == 20200101
+  expect file_at("v3/{name}").revision == revision("3")
+  expect file_at("https://example.org/v1/v20200101/{name}").revision == revision("20200101")
   expect file_at(each("", "/", "v2/latest/", "v/", "v2b/", "2/") + name).revision == no_revision
 }
 
 test "a folder may have underscores or .nc in its name" {
   folder =
     each("My%20Data", "tas_Amon_M_historical_r1_gn", "mirror_esgf.nci.org.au", "a_b_c_d_e_f/g.nc")
-  expect file_at("{folder}/v3/tas_Amon_M_historical_r1_gn_185001-185012.nc").revision == 3
+  expect file_at("{folder}/v3/tas_Amon_M_historical_r1_gn_185001-185012.nc").revision
+    == revision("3")
 }
 
 test "each of CMIP6's 43 tables gives its frequency, or none if its steps can't be counted" {

@@ -13,6 +13,7 @@ pub spec fn are_digits(text: [u8]) -> Bool {
 // A spec's Int has no limit.
 pub spec fn Number.value(self) -> Int { value_of_digits(@digits, 10) }
 
+pub const zero = Number { digit_count: 0, digits: "" }
 pub const digit_bytes = ascii_set("0123456789")
 
 pub fn parse(text: Str) -> Number? {

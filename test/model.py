@@ -23,6 +23,7 @@ MINUTES = {"6hrLev": 360, "3hr": 180, "E1hr": 60}
 TABLES = ["Oyr", "Amon", "day", *MINUTES]
 REVISIONS = {
     "v0/": 0, "v8/": 8, "v9/": 9, "v10/": 10, "mirror/v10/": 10, "v12//": 12, "./v13/.//": 13,
+    "v010/": 10, f"v{2**63}/": 2**63, f"v{10**23 - 1}/": 10**23 - 1, f"v{10**23}/": 10**23,
     "": None, "v11/latest/": None, "v14/../": None,
 }
 SITES = ["/data/", "/data/b/", "https://near/", "https://far/"]
