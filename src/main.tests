@@ -754,3 +754,36 @@ test "revisions are numbers of any size" with scenarios {
       == CommandResult { stdout: header + rows }
   })
 }
+
+test "a copy doesn't hide a suspect model" with scenarios {
+  paths: List<Text> = [
+    "{disk}/tas_day_Standard_hist_r1_gn_19000101-19491230.nc",
+    "{disk}/pr_day_Standard_hist_r1_gn_19000101-19491230.nc",
+    "{disk}/psl_day_Standard_hist_r1_gn_19000101-19491231.nc",
+    "{far}/psl_day_Standard_hist_r1_gn_19000101-19491231.nc",
+  ]
+
+  with_tool(() => {
+    expect run_on("check --prefer /data/", paths) == CommandResult {
+      exit_code: 1,
+      stdout: """
+        suspect: Standard is declared real, but its files point to 360_day (2 for, 1 against)
+        3 series, 4 usable files, 1 problem
+
+        """,
+    }
+  })
+}
+
+test "copies and older revisions don't make a model suspect" with scenarios {
+  march = ["/data/v3", "https://near/v3", "https://far/v2", far].map(
+    folder => daily("NoLeap", "20000301-20000330", folder)
+  )
+  earlier =
+    ["20000101-20000131", "20000201-20000228"].map(dates => daily("NoLeap", dates, "/data/v3"))
+  row = "NoLeap,hist,r1,day,tas,gn,noleap,read,2000-03-01,2000-03-30,30,0,29,{march[0]}"
+  with_tool(() => {
+    expect run_on("pick --prefer /data/ --from 2000-03-01 --to 2000-03-30", earlier + march)
+      == CommandResult { stdout: "{header}{row}\n" }
+  })
+}
