@@ -111,3 +111,36 @@ test "a preferred file with no revision loses to one that has one, and that's a 
   expect report([near, far], ["near/"])
     == ["overlap: {january}: {far} is used, but isn't known to be newer than {near}"]
 }
+
+fn suspicions(paths: [Text]) -> List<Text> {
+  report(paths).filter(line => line.starts_with("suspect"))
+}
+
+// Each ends on December 30 or 31, for or against 360 days. Some differ only in their series or
+// their minutes, and some are left out.
+const voters: List<Text> = ["30", "31"].flat_map(day => [
+  "tas_day_Standard_hist_r1_gn_20000101-200012{day}.nc",
+  "tas_day_Standard_hist_r1_gn_20000201-200012{day}.nc",
+  "tas_day_Standard_ssp585_r1_gn_20000101-200012{day}.nc",
+  "pr_3hr_Standard_hist_r1_gn_200001010000-200012{day}2100.nc",
+  "pr_3hr_Standard_hist_r1_gn_200001010130-200012{day}2230.nc",
+  "tas_day_Standard_hist_r1_gn_20010101-200012{day}.nc",
+  "tas_day_Standard_hist_r1_gn_15000101-150012{day}.nc",
+])
+
+const folders: List<Text> = ["", "v1/", "v2/", "latest/", "https://far/v1/"]
+
+test "each name has one vote, whatever folders it's listed in" (drawn: List<(u8, u8)>) {
+  var paths = List<Text>(), listed = Set<Text>()
+  for (folder, voter) in drawn {
+    name = voters[Int(voter) % voters.size]
+    paths.push(folders[Int(folder) % folders.size] + name)
+    listed.add(name)
+  }
+
+  better = listed.count(name => name.contains("1230"))
+  worse = listed.size - better
+  line = "suspect: Standard is declared real, but its files point to 360_day "
+    + "({better} for, {worse} against)"
+  expect suspicions(paths) == if better > worse { [line] } else { [] }
+}

@@ -117,7 +117,9 @@ def fault_of(series, file):
     return "it ends before it starts" if file.last < file.first else None
 
 
-def suspicion(model, files):
+def suspicion(model, listed):
+    files = {file.path.split("/")[-1]: file for file in listed}.values()
+
     def fit(file, calendar):
         first, last = (days_left_in_month(calendar, date) for date, _ in (file.first, file.last))
         return 0 if min(first, last) < 0 else 2 if last == 0 else 1
