@@ -19,6 +19,7 @@
 12. A member's variable in one table never changes grid between needs.
 13. `--prefer` never changes which steps are missing.
 14. A file that loses a step goes without an `overlap` line only if it's known to be no newer than the winner.
+15. Listing a file name again, in any folder, never changes a `suspect` line.
 
 ## Other rules
 - File names are CMIP6's, and a file's revision comes from the folder that it's in, such as `v20190624`.
@@ -41,7 +42,7 @@
 - An overlap is reported against the file that wins it, and not between two that both lose.
 - `standard` and `gregorian` are Julian before 1582-10-15, and Python's calendar isn't. So such a model's daily or finer file that starts earlier is left out and reported. Periods and missing days before then are counted as Python counts them, so a Julian leap day such as 1500-02-29 is in no period.
 - A file suits a calendar badly if one of its dates doesn't exist there, and best if it ends on a month's last day. A model is `suspect` if more of its daily and finer files prefer another calendar than prefer the declared one. Whole-year files can't tell the real calendar from the leap-free one.
-- Each file has one vote, even if its date is impossible. So a real-calendar model with a file for each day, declared `noleap`, isn't suspect: February 28 and 29 cancel out. Its leap days are still reported as left out.
+- A line that's a bad name has no vote. Each other file name has one, even if its date is impossible. So a real-calendar model with a file for each day, declared `noleap`, isn't suspect: February 28 and 29 cancel out. Its leap days are still reported as left out.
 - In those votes, a `standard` or `gregorian` model's own calendar has a February 29 in every fourth year before 1582. Its files that are left out as Julian still vote, and `real` is never its rival.
 - A period's end has to exist in some calendar, but not in every one: `--to 2000-12-31` ends a 360-day year on December 30. If a model's calendar has none of the period, its series get no rows, only a `no days` note, which isn't a problem.
 - A month or a year is picked if any of its days is in the period.

@@ -2,7 +2,7 @@
 // judged by its declared calendar whatever is found here.
 import ./calendars { Calendar, Calendars, Date, Kind }
 import ./declarations { Declaration, gregorian_start }
-import ./names { ListedFile }
+import ./names { ListedFile, Stamp }
 import ./series { Series }
 import ./steps
 
@@ -43,14 +43,23 @@ fn vote(files: [read ListedFile], rival: Candidate, other: Candidate) -> Vote {
 // It takes a majority, so that one mistyped name doesn't put a whole model in doubt.
 fn Vote.is_won(self) -> Bool { @better > @worse }
 
+// Returns one file for each name, since a copy says nothing new. A series' names differ only in
+// their two stamps.
+fn voters(one: Series) -> List<read ListedFile> {
+  var files = List<read ListedFile>(), seen = Set<(Stamp, Stamp)>()
+  for file in one.files { files.push(file.listed) }
+  for file in one.left_out { files.push(file.listed) }
+
+  files.retain(file => seen.add((file.first, file.last)))
+  files
+}
+
 // Returns a vote for each calendar that beats the declared one and isn't beaten itself. There can
 // be two, since names often can't tell the real calendar from the leap-free one.
 pub fn rivals(of_one_model: [Series], declared: Declaration, calendars: Calendars) -> List<Vote> {
   var files = List<read ListedFile>()
   for one in of_one_model {
-    if not steps.counts_days(one.id.frequency) { continue }
-    for file in one.files { files.push(file.listed) }
-    for file in one.left_out { files.push(file.listed) }
+    if steps.counts_days(one.id.frequency) { files.append(voters(one)) }
   }
 
   own = Candidate { calendar: calendars.of(declared.kind), starts_julian: declared.starts_julian }
