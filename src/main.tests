@@ -787,3 +787,27 @@ test "copies and older revisions don't make a model suspect" with scenarios {
       == CommandResult { stdout: "{header}{row}\n" }
   })
 }
+
+const mark = "\u{feff}"
+
+// `cat` leaves each listing's byte-order mark at the start of a line.
+test "joined listings lose no file to a byte-order mark" with scenarios {
+  bare = "psl_Amon_NoLeap_hist_r1_gn_200001-200012.nc"
+  lines: List<Text> = [
+    monthly(far, 2000),
+    mark + monthly("v2", 2000),
+    "{mark}# our disk",
+    mark,
+    mark + mark + monthly(disk, 2000, "pr"),
+    monthly(disk, 2000, "pr"),
+    mark + bare,
+  ]
+
+  rows = monthly_row(disk, 2000, "pr")
+    + "NoLeap,hist,r1,Amon,psl,gn,noleap,read,2000-01,2000-12,12,0,11,{bare}\n"
+    + monthly_row("v2", 2000)
+  with_tool(() => {
+    expect run_on("pick --prefer https://far/ --from 2000 --to 2000", lines)
+      == CommandResult { stdout: header + rows }
+  })
+}
