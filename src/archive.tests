@@ -96,6 +96,30 @@ test "listing any lines a second time changes nothing" (drawn: List<List<u8>>) {
   expect listing == once
 }
 
+const paddings: List<Text> = ["\u{feff}", " ", "\t"]
+
+// Every answer is worked out from the Listing.
+test "no byte-order marks or spaces before a line change the listing" (
+  picked: List<u8>,
+  drawn: List<List<u8>>,
+) {
+  padding = picked.map(at => copy paddings[Int(at) % paddings.size]).join("")
+  others: List<Text> = ["", "# a comment", "README"]
+  var plain = Listing(), padded = Listing()
+  for line in (line_parts + others).map(text => copy text.bytes) + drawn {
+    plain.add_line(line)
+    padded.add_line(concat([padding, line]))
+    expect padded == plain
+  }
+}
+
+test "only whole marks are trimmed, and only from the start of a line" {
+  line = each("a\u{feff}b", "a\u{feff}", "\u{fefb}a", "\u{ffff}a")
+  var listing = Listing()
+  listing.add_line(line)
+  expect listing.bad_lines.map(bad => copy bad.text) == [line]
+}
+
 fn rank_of(folder: Str, prefixes: [Text]) -> Size {
   paths = [daily("Real", "20000101-20000131", folder)]
   with_ranked_archive(paths, prefixes, (archive, _) => archive.all_series[0].files[0].rank)
