@@ -20,6 +20,7 @@
 13. `--prefer` never changes which steps are missing.
 14. A file that loses a step goes without an `overlap` line only if it's known to be no newer than the winner.
 15. Listing a file name again, in any folder, never changes a `suspect` line.
+16. Byte-order marks at the starts of a listing's lines never change an answer.
 
 ## Other rules
 - File names are CMIP6's, and a file's revision comes from the folder that it's in, such as `v20190624`.

@@ -34,12 +34,14 @@ pub fn Listing.new() -> Listing { Listing {} }
 
 // A blank line, a comment or a line that was listed before adds nothing.
 pub fn Listing.add_line(edit self, line: [u8]) {
-  claim line.trim().is_empty() or line.trim().starts_with("#") or @seen.has(line.trim())
+  claim content_of(line).is_empty()
+    or content_of(line).starts_with("#")
+    or @seen.has(content_of(line))
 
   // Earlier lines aren't forgotten.
   claim (every path in old @seen { @seen.has(path) }) and (old @bad_lines).is_prefix_of(@bad_lines)
 
-  trimmed = line.trim()
+  trimmed = trim_line(line)
   if trimmed.is_empty() or trimmed.starts_with("#") or not @seen.add(trimmed) { return }
 
   path = trimmed.utf8() else {
@@ -53,6 +55,32 @@ pub fn Listing.add_line(edit self, line: [u8]) {
   }
 
   if take parsed is some(file) { @by_series.get_or_insert(file.series, []).push(file) }
+}
+
+const byte_order_mark = "\u{feff}"
+
+spec fn content_of(line: [u8]) -> [u8] {
+  decreases line.size
+
+  if line.trim().strip_prefix(byte_order_mark) is some(rest) {
+    content_of(rest)
+  } else {
+    line.trim()
+  }
+}
+
+// Listings that were joined can have byte-order marks at the start of any line.
+fn trim_line(line: [u8]) -> [u8] {
+  claim result == content_of(line)
+
+  var trimmed = line.trim()
+  while trimmed.strip_prefix(byte_order_mark) is some(rest) {
+    invariant content_of(trimmed) == content_of(line) and trimmed.trim() == trimmed
+
+    trimmed = rest.trim()
+  }
+
+  trimmed
 }
 
 // Nothing here depends on the order of the listings' lines.

@@ -42,6 +42,7 @@ BAD_NAMES = {
     "my data/tas_Odec_B_hist_r1_gn_1900-1910.nc": COLUMNS,
 }
 SKIPPED = ["", "# a comment", "v9/orog_fx_B_hist_r1_gn.nc", "v9/tas_Amon_B_hist_r1_gn_190001-190012-clim.nc"]
+PADDINGS = ["", "\ufeff", "", " \ufeff\ufeff\t\ufeff ", ""]
 
 Series = collections.namedtuple("Series", "model experiment member table variable grid")
 Row = collections.namedtuple(
@@ -339,7 +340,7 @@ def random_period(rng, era):
 def compare(arguments, listing, expected):
     """Returns what kinds of thing the run showed."""
     command = [os.environ["PROGRAM"], *arguments, "--calendars", "calendars.csv", "-"]
-    done = subprocess.run(command, input="\n".join(listing), capture_output=True, text=True)
+    done = subprocess.run(command, input="\n".join(listing), capture_output=True, encoding="utf-8")
     exit_code, out, err = expected
     for got, wanted in ((done.stdout.splitlines(), out), (done.stderr.splitlines(), err)):
         assert got == wanted, (arguments, next(pair for pair in itertools.zip_longest(got, wanted) if pair[0] != pair[1]))
@@ -356,7 +357,7 @@ def random_listing(rng, archive):
     listing = [file.path for files in archive.files_of.values() for file in files] + archive.bad_names + SKIPPED
     listing += rng.sample(listing, 3)
     rng.shuffle(listing)
-    return listing
+    return [padding + line for padding, line in zip(itertools.cycle(PADDINGS), listing)]
 
 
 def missing_rows(lines):
