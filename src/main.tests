@@ -811,3 +811,36 @@ test "joined listings lose no file to a byte-order mark" with scenarios {
       == CommandResult { stdout: header + rows }
   })
 }
+
+test "a second use of an option is refused, however it's spelled or placed" with scenarios {
+  (option, command) = each(
+    ("--needs", "ensemble --calendars calendars.csv --needs pr.csv --needs tas.csv -"),
+    ("--needs", "ensemble --needs=tas.csv -c calendars.csv - --needs tas.csv"),
+    ("--members", "ensemble -c calendars.csv --members 1 --needs tas.csv --members=1 -"),
+    ("--from", "pick -c calendars.csv --from 1999 --to 2000 --from 2000 -"),
+    ("--to", "pick -c calendars.csv --from 2000 --to 2000 - --to=2000"),
+    ("--calendars", "check --calendars calendars.csv --calendars=calendars.csv -"),
+    ("--calendars", "check -c calendars.csv --calendars calendars.csv -"),
+    ("--calendars", "check --calendars calendars.csv - -ccalendars.csv"),
+    ("--calendars", "-c calendars.csv -c calendars.csv check -"),
+    ("--calendars", "-c calendars.csv check --calendars calendars.csv -"),
+    ("--calendars", "--calendars calendars.csv pick --from 2000 --to 2000 -c calendars.csv -"),
+  )
+
+  with_tool(() => {
+    for variable in ["pr", "tas"] {
+      write_file("{variable}.csv", need_columns + "hist,Amon,{variable},2000,2000\n")
+    }
+
+    expect run_command(command, input: monthly(disk, 2000))
+      == CommandResult { exit_code: 2, stderr: "modelcal: {option} was given twice (see --help)\n" }
+  })
+}
+
+test "--help says that only --prefer can be repeated" with scenarios {
+  with_tool(() => {
+    help = run_command("{each("check", "pick", "ensemble")} --help").stdout
+    repeatable = help.lines().filter(line => line.contains("repeated"))
+    expect repeatable.size == 1 and repeatable[0].starts_with("  --prefer ")
+  })
+}
