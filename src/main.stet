@@ -298,7 +298,7 @@ fn main() -> u8 {
   // Only --help exits with 0 without a run in which all was well.
   claim if result == 0 { run returned true or cli.report returned 0 }
 
-  options = cli.read<Options>("modelcal") catch e { return cli.report(e) }
+  options = cli.read<Options>("modelcal", reject_repeats: true) catch e { return cli.report(e) }
   is_all_well = run(options) catch failure {
     return match failure {
       :bad_input(message) => report_error(2, message)
