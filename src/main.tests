@@ -844,3 +844,20 @@ test "--help says that only --prefer can be repeated" with scenarios {
     expect repeatable.size == 1 and repeatable[0].starts_with("  --prefer ")
   })
 }
+
+test "a line with a semicolon or a bar is a bad name" with scenarios {
+  path = monthly(disk, 2000)
+  lines: List<Text> = ["12345;{path}", "12345|{path}", "9,1;{path}", monthly(disk, 2000, "pr")]
+  with_tool(() => {
+    expect run_on("check", lines) == CommandResult {
+      exit_code: 1,
+      stdout: """
+        bad name: 12345;{path} has a semicolon or a bar
+        bad name: 12345|{path} has a semicolon or a bar
+        bad name: 9,1;{path} has a space, a tab or a comma
+        1 series, 1 usable file, 3 problems
+
+        """,
+    }
+  })
+}
