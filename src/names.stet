@@ -66,7 +66,7 @@ pub type ListedFile {
 
 // The text has nothing in it that could part a listing's columns.
 pub spec fn is_one_column(text: [u8]) -> Bool {
-  every c in text { c != ' ' and c != '\t' and c != ',' }
+  every c in text { c != ' ' and c != '\t' and c != ',' and c != ';' and c != '|' }
 }
 
 spec fn last_name(path: [u8]) -> [u8] {
