@@ -12,7 +12,7 @@
 5. Files from different model runs are never joined into one series.
 6. No file that should have time steps is left out without a word.
 7. Neither `check` nor `pick` exits with 0 when the files that it chooses for one series are stamped in different ways. `ensemble` never prints such files for one need.
-8. No `file` that `pick` or `ensemble` prints has a space, a tab or a comma in it, and no line is refused without a word.
+8. No `file` that `pick` or `ensemble` prints has a space, a tab, a comma, a semicolon or a bar in it, and no line is refused without a word.
 9. A Julian leap day is never a sign against a model that's declared `standard` or `gregorian`.
 10. `ensemble` prints a member with every step of every need, or not at all, and each need's rows come from one series of that member.
 11. No complete member is left out, except by `--members`.
@@ -27,7 +27,7 @@
 - A model run is a model, an experiment and an ensemble member. So `historical` is never joined to the scenario that continues it.
 - A listing's lines end in LF, CR LF or CR. Blank lines, lines that start with `#` and repeats of a path are skipped in silence. So are fixed fields and climatologies (`-clim`), which have no time steps to cover.
 - A line with several paths is a bad name. So is a path through a folder that's named like a CMIP6 file, with `.nc` and at least five `_`, since it looks the same.
-- A trimmed line with a space, a tab or a comma is a bad name, even if it's a fixed field or a climatology. That's the reason given, unless the line isn't UTF-8, doesn't end in `.nc` or has more than one file name. A finding shows a tab, like any control character, as U+FFFD.
+- A trimmed line with a space, a tab or a comma is a bad name, even if it's a fixed field or a climatology. That's the reason given, unless the line isn't UTF-8, doesn't end in `.nc` or has more than one file name. The same goes for `;` and `|`, whose reason, `has a semicolon or a bar`, comes after all of those. A finding shows a tab, like any control character, as U+FFFD.
 - Bad names are sorted all together, whatever their reasons.
 - The length of a step comes from the table's name. Decadal and sub-hourly tables don't give one, so their files are reported as bad names. So is a file of `Oclim` or `E1hrClimMon` whose name lacks `-clim`.
 - A file is taken to hold every step from its first date through its last.

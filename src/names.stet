@@ -66,7 +66,9 @@ pub type ListedFile {
 
 // The text has nothing in it that could part a listing's columns.
 pub spec fn is_one_column(text: [u8]) -> Bool {
-  every c in text { c != ' ' and c != '\t' and c != ',' and c != ';' and c != '|' }
+  every c in text {
+    c != ' ' and c != '\t' and c != ',' and c != ';' and c != '|'
+  }
 }
 
 spec fn last_name(path: [u8]) -> [u8] {
@@ -119,19 +121,21 @@ spec fn spells(digits: [u8], stamp: Stamp, frequency: Frequency) -> Bool {
   }
 }
 
-pub table Problem | message: Str {
-  not_utf8        | "isn't UTF-8"
-  several_names   | "has more than one file name"
-  several_columns | "has a space, a tab or a comma"
-  not_cmip6       | "isn't a CMIP6 file name"
-  unknown_table   | "has a table whose time step isn't known"
-  no_dates        | "has no dates"
-  wrong_digits    | "has dates that aren't written as its table's are"
-  no_such_time    | "has a month, a day or a time that's out of range"
+pub table Problem  | message: Str {
+  not_utf8         | "isn't UTF-8"
+  several_names    | "has more than one file name"
+  several_columns  | "has a space, a tab or a comma"
+  semicolon_or_bar | "has a semicolon or a bar"
+  not_cmip6        | "isn't a CMIP6 file name"
+  unknown_table    | "has a table whose time step isn't known"
+  no_dates         | "has no dates"
+  wrong_digits     | "has dates that aren't written as its table's are"
+  no_such_time     | "has a month, a day or a time that's out of range"
 }
 
 const name_bytes = ascii_set_where(c => c is 'a'..='z' | 'A'..='Z' | '0'..='9' | '-')
 const column_separators = ascii_set(" \t,")
+const semicolon_and_bar = ascii_set(";|")
 
 // Each part is letters, digits and hyphens, and the grid starts with a letter.
 spec fn SeriesId.is_well_formed(self) -> Bool {
@@ -186,6 +190,7 @@ pub fn parse(path: Str) -> ListedFile? {
   stem = name.strip_suffix(".nc") else fail Problem.not_cmip6
   if folder.split('/').any(part => has_file_name(part)) { fail Problem.several_names }
   if path.bytes.find_in(column_separators) is not none { fail Problem.several_columns }
+  if path.bytes.find_in(semicolon_and_bar) is not none { fail Problem.semicolon_or_bar }
 
   parts = stem.split('_').list()
   [variable, table_id, model, experiment, member, grid, ..] = parts else fail Problem.not_cmip6

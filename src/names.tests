@@ -62,6 +62,13 @@ test "a bad name is refused, with the reason" {
     ("a,b/co2_Amon_M_historical_r1_gn_185001-201412-clim.nc", :several_columns),
     ("1024\tv1/tas_Amon_M_historical_r1_gn.nc", :several_columns),
     ("v1/tas_Amon_M_historical_r1_gn_185001-185012.nc,1024", :not_cmip6),
+    ("1024;tas_Amon_M_historical_r1_gn_185001-185012.nc", :semicolon_or_bar),
+    ("1024|v1/orog_fx_M_historical_r1_gn.nc", :semicolon_or_bar),
+    ("a;b/co2_Amon_M_historical_r1_gn_185001-201412-clim.nc", :semicolon_or_bar),
+    ("1024| v1/tas_Amon_M_historical_r1_gn_185001-185012.nc", :several_columns),
+    ("v1/tas_Amon_M_historical_r1_gn_185001-185012.nc;1024", :not_cmip6),
+    ("orog_fx_M_historical_r1_gn.nc|v1/orog_fx_M_historical_r1_gn.nc", :several_names),
+    ("orog_fx_M_historical_r1_gn_185001-185001.nc", :unknown_table),
     ("tas_Amon_M_historical_r1_gn.nc", :no_dates),
     ("tas_CFsubhr_M_amip_r1_gn_19790101001500-19791231234500.nc", :unknown_table),
     ("tos_Odec_M_historical_r1_gn_1855-2005.nc", :unknown_table),

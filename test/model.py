@@ -40,6 +40,9 @@ BAD_NAMES = {
     "9f86d081  v9/tas_day_B_hist_r1_gn_19000101-19001231.nc": COLUMNS,
     "CMIP,B,/v9/orog_fx_B_hist_r1_gn.nc": COLUMNS,
     "my data/tas_Odec_B_hist_r1_gn_1900-1910.nc": COLUMNS,
+    "9,1;/v9/tas_day_B_hist_r1_gn_19000101-19001231.nc": COLUMNS,
+    "12345;/v9/tas_day_B_hist_r1_gn_19000101-19001231.nc": "has a semicolon or a bar",
+    "12345|/v9/orog_fx_B_hist_r1_gn.nc": "has a semicolon or a bar",
 }
 SKIPPED = ["", "# a comment", "v9/orog_fx_B_hist_r1_gn.nc", "v9/tas_Amon_B_hist_r1_gn_190001-190012-clim.nc"]
 PADDINGS = ["", "\ufeff", "", " \ufeff\ufeff\t\ufeff ", ""]
