@@ -1,8 +1,7 @@
 # Notes
 
 ## Open questions about the spec
-- **Should `--prefer` ever beat a newer revision?** Its ticket says to take a step from the best-ranked file that holds it. SPEC.md and rule 2 say that the newest revision wins, and the ticket doesn't mention them. So rule 2 stands, and rank decides only between files of one revision. With `--prefer /data/`, `https://far/v2/NAME` is read and `/data/v1/NAME` isn't. That costs a download, where the other way would read superseded data with exit code 0.
-- **Should a preferred file with no revision beat one that has a revision?** Nothing says that `/data/NAME` is as new as `https://far/v1/NAME`, so it still loses, with an `overlap` line. A disk has to keep the `vNUMBER` folders for its copies to be used.
+- **Should `has a semicolon or a bar` be the reason for `/data/v1/NAME;12345` too?** Its ticket names only a space, a tab or a comma as coming first, but also says to treat such a line just as one with a comma. So it gets `isn't a CMIP6 file name`, as `/data/v1/NAME,12345` does. It's a bad name either way.
 
 ## Rules that must always hold
 1. Each covered time step comes from exactly one file, and that file holds it.
@@ -25,7 +24,7 @@
 ## Other rules
 - File names are CMIP6's, and a file's revision comes from the folder that it's in, such as `v20190624`.
 - A model run is a model, an experiment and an ensemble member. So `historical` is never joined to the scenario that continues it.
-- A listing's lines end in LF, CR LF or CR. Blank lines, lines that start with `#` and repeats of a path are skipped in silence. So are fixed fields and climatologies (`-clim`), which have no time steps to cover.
+- A listing's lines end in LF, CR LF or CR. Blank lines, lines that start with `#` and repeats of a path are skipped in silence. So are fixed fields with no dates, and climatologies (`-clim`), which have no time steps to cover. A fixed field with dates is a bad name.
 - A line with several paths is a bad name. So is a path through a folder that's named like a CMIP6 file, with `.nc` and at least five `_`, since it looks the same.
 - A trimmed line with a space, a tab or a comma is a bad name, even if it's a fixed field or a climatology. That's the reason given, unless the line isn't UTF-8, doesn't end in `.nc` or has more than one file name. The same goes for `;` and `|`, whose reason, `has a semicolon or a bar`, comes after all of those. A finding shows a tab, like any control character, as U+FFFD.
 - Bad names are sorted all together, whatever their reasons.
@@ -35,7 +34,7 @@
 - A file's stamping is how many minutes into its step its first time falls. Only files that win a step are compared: anywhere in the series for `check`, and inside the period for `pick`. A series gets at most one `mixed stamps` line, after its `gap`, `overlap` and `replaced` lines. It names the file that wins the earliest step, and the one that wins the earliest step that's stamped otherwise.
 - `ensemble` compares stamps within each need only, even if two needs are for one series.
 - `--prefer` changes which files win, so it can bring or end a series' mixed stamps, and with that change whether it meets a need. It doesn't change the order of members or grids.
-- Revisions are compared as numbers of any size, so `v01` equals `v1`. `v2//NAME` and `v2/./NAME` are in the folder `v2`. A file that isn't directly in a `vNUMBER` folder loses to any that is, and that's reported as an `overlap`. So are copies of one file at two paths of equal rank.
+- Revisions are compared as numbers of any size, so `v01` equals `v1`. `v2//NAME` and `v2/./NAME` are in the folder `v2`. A file that isn't directly in a `vNUMBER` folder loses to any that is, even if it's preferred, and that's reported as an `overlap`. So are copies of one file at two paths of equal rank.
 - A file's rank is that of the first `--prefer` that its trimmed path begins with, byte for byte. Files that match none share the last rank. An empty prefix stops the command with 2.
 - Within one revision, or among files that have none, the best-ranked file wins an overlap, then the one that starts first, then the longer one, then the path that sorts first. It's reported as a problem, unless rank settled it within one known revision.
 - An older revision gets its `replaced` line whatever the ranks are.
@@ -50,6 +49,7 @@
 - `pick` exits with 1 for any bad name, undeclared or suspect model, or file that's left out, even outside the period. An unsettled overlap counts only inside it.
 - An unknown calendar, such as `julian`, or two different ones for a model, stops the command with 2.
 - The needs file's columns are found as the calendars file's are: in any order and any case, with spaces trimmed and other columns ignored. Its values are trimmed, and names then match exactly.
+- In either file, two columns of one name stop the command with 2, even if they'd be ignored, as `source` and `Source` would.
 - A need whose table gives no length of step, such as `fx`, `Oclim` or `Odec`, stops `ensemble` with 2. The message names the needs file, the line and the table.
 - `--members` is written in digits alone, and may be of any size.
 - Labels such as `r2i1p1f1` are ordered by their four numbers, of any size, and other labels follow them. Text order settles the rest, so `r01i1p1f1` is just before `r1i1p1f1`.

@@ -38,3 +38,5 @@ expect refusal_of("model,calendar\nA,noleap\nA,360_day")
 
 expect refusal_of("model,calendar\nA")
   == "a row has a different number of cells than the header, on line 2"
+
+expect refusal_of("model,calendar,source,Source") == "two columns have the same name, on line 1"
