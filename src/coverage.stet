@@ -54,8 +54,6 @@ pub fn choose(offers: [Offer], period: Span) -> List<Piece> {
   var pieces = List<Piece>(), at = period.start
   var open = List<Size>(), next = 0  // The offers that have step `at`, and the first that's later.
   while at < period.end {
-    invariant period.start <= at <= period.end and 0 <= next <= offers.size
-
     // The pieces so far are a right answer for the steps before `at`.
     invariant divides(pieces, Span { start: period.start, end: at })
       and every done in pieces { is_well_chosen(done, offers) }

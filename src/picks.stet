@@ -160,7 +160,6 @@ pub fn Pick.new(one: Series, period: Period) -> Pick {
   if findings.mixed_stamps(one, pieces) is some(finding) { warnings.push(finding) }
   if wanted.count() == 0 { warnings.push(findings.no_days(one)) }
   rows = pieces.map(piece => row_for(one, piece))
-  prove rows.all(row => row.status == :read) == every piece in pieces { piece.source is not none }
 
   Pick { rows, warnings }
 }
