@@ -116,6 +116,7 @@ pub fn Archive.new(
   calendars: Calendars,
   prefixes: [Text] = [],
 ) -> Archive {
+  from calendars
   claim every judged in result.all_series {
     declarations.get(judged.id.run.model) is some(own) and judged.calendar.kind == own.kind
   }

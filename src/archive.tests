@@ -1,10 +1,10 @@
-import ./samples { daily, with_archive, with_ranked_archive }
+import ./samples { daily, sample_archive }
 
 // Lists each series' model, with the number of steps in each usable file.
 fn step_counts(paths: [Text]) -> List<(Text, List<Int>)> {
-  with_archive(paths, (archive, _) => {
-    archive.all_series.map(one => (copy one.id.run.model, one.files.map(file => file.span.count())))
-  })
+  calendars = Calendars.load()
+  archive = sample_archive(paths, calendars)
+  archive.all_series.map(one => (copy one.id.run.model, one.files.map(file => file.span.count())))
 }
 
 test "the same dates are judged by each model's own calendar" {
@@ -46,7 +46,7 @@ test "blank lines, comments, repeats and fixed fields add nothing" {
   path = daily("Real", "20000101-20000105")
   lines: List<Text> = ["", "# from the archive", path, " {path} ", "orog_fx_Real_hist_r1_gn.nc"]
   expect step_counts(lines) == [("Real", [5])]
-  expect with_archive(lines, (archive, _) => archive.bad_lines.is_empty())
+  expect sample_archive(lines, Calendars.load()).bad_lines.is_empty()
 }
 
 test "what can't be used is kept, to be reported" {
@@ -122,7 +122,7 @@ test "only whole marks are trimmed, and only from the start of a line" {
 
 fn rank_of(folder: Str, prefixes: [Text]) -> Size {
   paths = [daily("Real", "20000101-20000131", folder)]
-  with_ranked_archive(paths, prefixes, (archive, _) => archive.all_series[0].files[0].rank)
+  sample_archive(paths, Calendars.load(), prefixes).all_series[0].files[0].rank
 }
 
 test "a file's rank is that of the first prefix that its path begins with, as plain text" {

@@ -1,5 +1,6 @@
 import ./needs
-import ./samples { with_archive }
+import ./samples { sample_archive }
+import ./calendars { Calendars }
 
 // Each file is written as "VARIABLE TABLE EXPERIMENT GRID DATES", and is of one leap-free member.
 // Returns the grid that's chosen for each need, or else the unmet need's experiment and reason.
@@ -9,15 +10,15 @@ fn outcome(rows: [Text], files: [Text]) -> Text {
     "v1/{variable}_{table_id}_NoLeap_{experiment}_r1_{grid}_{dates}.nc"
   })
 
-  with_archive(paths, (archive, calendars) => {
-    text = "experiment,table,variable,from,to\n" + rows.join("\n")
-    wanted = needs.parse(text, calendars) catch _ { panic("they're valid") }
-    var own = List<read Series>()
-    for one in archive.all_series { own.push(one) }
+  calendars = Calendars.load()
+  text = "experiment,table,variable,from,to\n" + rows.join("\n")
+  study = needs.parse(text, calendars) catch _ { panic("they're valid") }
+  archive = sample_archive(paths, calendars)
+  var own = List<read Series>()
+  for one in archive.all_series { own.push(one) }
 
-    chosen = choose_series(own, wanted) catch e { return "{e.need.experiment} {e.reason}" }
-    chosen.map(one => copy one.id.grid).join(" ")
-  })
+  chosen = choose_series(own, study) catch e { return "{e.need.experiment} {e.reason}" }
+  chosen.map(one => copy one.id.grid).join(" ")
 }
 
 // Each need is for the year 2000 of tos, in one of the experiments a, b and c.

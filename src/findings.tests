@@ -1,9 +1,8 @@
-import ./samples { daily, with_ranked_archive }
+import ./samples { daily, sample_archive }
 
 fn report(paths: [Text], prefixes: [Text] = []) -> List<Text> {
-  with_ranked_archive(paths, prefixes, (archive, calendars) => {
-    check(archive, calendars).map(finding => finding.line())
-  })
+  calendars = Calendars.load()
+  check(sample_archive(paths, calendars, prefixes), calendars).map(finding => finding.line())
 }
 
 test "December 31 is a gap only in a calendar that has it" {

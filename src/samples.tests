@@ -7,21 +7,12 @@ import ./declarations
 pub const sample_calendars =
   "model,calendar\nReal,proleptic_gregorian\nStandard,standard\nNoLeap,noleap\nDay360,360_day\n"
 
-pub fn with_archive<T: Owned>(paths: [Text], look: fn(Archive, Calendars) -> T) -> T {
-  with_ranked_archive(paths, [], look)
-}
-
-pub fn with_ranked_archive<T: Owned>(
-  paths: [Text],
-  prefixes: [Text],
-  look: fn(Archive, Calendars) -> T,
-) -> T {
+pub fn sample_archive(paths: [Text], calendars: Calendars, prefixes: [Text] = []) -> Archive {
   var listing = Listing()
   for path in paths { listing.add_line(path) }
 
-  calendars = Calendars.load()
   declared = declarations.parse(sample_calendars) catch _ { panic("they're valid") }
-  look(Archive(listing, declared, calendars, prefixes), calendars)
+  Archive(listing, declared, calendars, prefixes)
 }
 
 // Returns the path of a daily file.

@@ -87,6 +87,7 @@ pub fn Series.new(
   calendars: Calendars,
   prefixes: [Text],
 ) -> Series {
+  from calendars
   proved require every listed in listing { listed.series == id }
   claim result.id == old id and result.calendar.kind == declaration.kind
   claim result.files.size + result.left_out.size == old listing.size

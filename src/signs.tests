@@ -1,14 +1,8 @@
-import ./archive { Archive, Listing }
-import ./declarations
-import ./samples { daily, sample_calendars }
+import ./samples { daily, sample_archive }
 
 // `dates` has a word for each daily file.
 fn votes(model: Str, dates: Str, calendars: Calendars) -> List<Vote> {
-  var listing = Listing()
-  for span in dates.words() { listing.add_line(daily(model, span)) }
-
-  declared = declarations.parse(sample_calendars) catch _ { panic("they're valid") }
-  archive = Archive(listing, declared, calendars)
+  archive = sample_archive(dates.words().map(span => daily(model, span)), calendars)
   rivals(archive.all_series, archive.all_series[0].declaration, calendars)
 }
 
