@@ -1,6 +1,6 @@
 // These tests run the real main on a simulated machine.
 import server/scenarios { CommandResult, run_command, write_file }
-import ./samples { daily, sample_calendars }
+import ./samples { daily, monthly, sample_calendars, three_hourly }
 
 fn with_tool(scene: fn()) {
   scenarios.run(main, autostart: false, files: [("calendars.csv", sample_calendars)], scene)
@@ -168,18 +168,14 @@ test "a listing is read alike whichever way its lines end" with scenarios {
   })
 }
 
-fn three_hourly(variable: Str, times: Str, folder: Str = "v1") -> Text {
-  "{folder}/{variable}_3hr_NoLeap_hist_r1_gn_{times}.nc"
-}
-
 fn mixed_stamps_line(first: Str, other: Str) -> Text {
   "mixed stamps: NoLeap hist r1 3hr pr gn: {first} and {other} "
     + "are stamped at different times in their steps"
 }
 
 test "pick warns of mixed stamps, if it reads both kinds" with scenarios {
-  middle = three_hourly("pr", "200001010130-200012312230")
-  start = three_hourly("pr", "200101010000-200112312100")
+  middle = three_hourly("NoLeap", "200001010130-200012312230", variable: "pr")
+  start = three_hourly("NoLeap", "200101010000-200112312100", variable: "pr")
   read_it = "NoLeap,hist,r1,3hr,pr,gn,noleap,read"
   with_tool(() => {
     expect run_on("pick --from 2000-12-31 --to 2001-01-01", [middle, start]) == CommandResult {
@@ -199,15 +195,15 @@ test "pick warns of mixed stamps, if it reads both kinds" with scenarios {
 }
 
 test "check reports mixed stamps once for a series, after its other lines" with scenarios {
-  first = three_hourly("pr", "200001010130-200012312230")
-  other = three_hourly("pr", "200201010300-200301010000")
+  first = three_hourly("NoLeap", "200001010130-200012312230", variable: "pr")
+  other = three_hourly("NoLeap", "200201010300-200301010000", variable: "pr")
   paths = [
-    three_hourly("tas", "200201010000-200212312100"),
-    three_hourly("pr", "200301010400-200312312200"),
+    three_hourly("NoLeap", "200201010000-200212312100"),
+    three_hourly("NoLeap", "200301010400-200312312200", variable: "pr"),
     other,
-    three_hourly("pr", "200101010130-200112312230"),
+    three_hourly("NoLeap", "200101010130-200112312230", variable: "pr"),
     first,
-    three_hourly("tas", "200001010000-200012312100"),
+    three_hourly("NoLeap", "200001010000-200012312100"),
   ]
 
   with_tool(() => {
@@ -225,9 +221,9 @@ test "check reports mixed stamps once for a series, after its other lines" with 
 }
 
 test "the stamps of a file that's wholly replaced don't count" with scenarios {
-  before = three_hourly("pr", "200001010130-200012312230")
-  older = three_hourly("pr", "200101010000-200112312100")
-  newer = three_hourly("pr", "200101010130-200112312230", "v2")
+  before = three_hourly("NoLeap", "200001010130-200012312230", variable: "pr")
+  older = three_hourly("NoLeap", "200101010000-200112312100", variable: "pr")
+  newer = three_hourly("NoLeap", "200101010130-200112312230", "v2", "pr")
   place = "NoLeap hist r1 3hr pr gn, 2001-01-01T01:30 to 2001-12-31T22:30 (2,920 steps)"
   with_tool(() => {
     expect run_on("check", [before, older, newer]) == CommandResult {
@@ -533,13 +529,8 @@ test "a need for a fixed field ends ensemble with 2, though the file is listed" 
   })
 }
 
-fn monthly(folder: Str, year: Int, variable: Str = "tas") -> Text {
-  "{folder}/{variable}_Amon_NoLeap_hist_r1_gn_{year}01-{year}12.nc"
-}
-
-// Returns pick's row for all of a file that `monthly` names.
-fn monthly_row(folder: Str, year: Int, variable: Str = "tas") -> Text {
-  path = monthly(folder, year, variable)
+// Returns pick's row for all of a file of NoLeap's that has the months of one year.
+fn year_row(path: Str, year: Int, variable: Str = "tas") -> Text {
   "NoLeap,hist,r1,Amon,{variable},gn,noleap,read,{year}-01,{year}-12,12,0,11,{path}\n"
 }
 
@@ -549,15 +540,15 @@ const far = "https://far/v1"
 
 test "pick takes each step from the best-ranked copy" with scenarios {
   paths = [
-    monthly(far, 2000),
-    monthly(near, 2000),
-    monthly(disk, 2000),
-    monthly(far, 2001),
-    monthly(disk, 2001),
-    monthly(far, 2002),
+    monthly("NoLeap", "200001-200012", far),
+    monthly("NoLeap", "200001-200012", near),
+    monthly("NoLeap", "200001-200012", disk),
+    monthly("NoLeap", "200101-200112", far),
+    monthly("NoLeap", "200101-200112", disk),
+    monthly("NoLeap", "200201-200212", far),
   ]
 
-  rows = monthly_row(near, 2000) + monthly_row(disk, 2001) + monthly_row(far, 2002)
+  rows = year_row(paths[1], 2000) + year_row(paths[4], 2001) + year_row(paths[5], 2002)
   with_tool(() => {
     expect run_on("pick --prefer https://near/ --prefer /data/ --from 2000 --to 2002", paths)
       == CommandResult { stdout: header + rows }
@@ -581,21 +572,24 @@ test "a preferred file splits a row" with scenarios {
 }
 
 test "a preferred file doesn't beat a newer revision" with scenarios {
-  paths = [monthly(disk, 2000), monthly("https://far/v2", 2000)]
+  paths = [
+    monthly("NoLeap", "200001-200012", disk),
+    monthly("NoLeap", "200001-200012", "https://far/v2"),
+  ]
   with_tool(() => {
     expect run_on("pick --prefer /data/ --from 2000 --to 2000", paths)
-      == CommandResult { stdout: header + monthly_row("https://far/v2", 2000) }
+      == CommandResult { stdout: header + year_row(paths[1], 2000) }
   })
 }
 
 test "copies of different ranks aren't a problem, nor is an unused prefix" with scenarios {
   paths = [
-    monthly(far, 2000),
-    monthly(near, 2000),
-    monthly(disk, 2000),
-    monthly(far, 2001),
-    monthly(near, 2001),
-    monthly(far, 2002),
+    monthly("NoLeap", "200001-200012", far),
+    monthly("NoLeap", "200001-200012", near),
+    monthly("NoLeap", "200001-200012", disk),
+    monthly("NoLeap", "200101-200112", far),
+    monthly("NoLeap", "200101-200112", near),
+    monthly("NoLeap", "200201-200212", far),
   ]
 
   with_tool(() => {
@@ -606,11 +600,11 @@ test "copies of different ranks aren't a problem, nor is an unused prefix" with 
 
 test "copies of equal rank still overlap" with scenarios {
   paths = [
-    monthly("/data/b/v1", 2000),
-    monthly("/data/a/v1", 2000),
-    monthly(far, 2000),
-    monthly(near, 2001),
-    monthly(far, 2001),
+    monthly("NoLeap", "200001-200012", "/data/b/v1"),
+    monthly("NoLeap", "200001-200012", "/data/a/v1"),
+    monthly("NoLeap", "200001-200012", far),
+    monthly("NoLeap", "200101-200112", near),
+    monthly("NoLeap", "200101-200112", far),
   ]
 
   (name, beats) = ("NoLeap hist r1 Amon tas gn", "is used, but isn't known to be newer than")
@@ -658,22 +652,22 @@ test "rank chooses ensemble's files, but not its members or grids" with scenario
   paths: List<Text> = [
     "{near}/tas_Amon_NoLeap_hist_r2_gn_200001-200112.nc",
     "{near}/tas_Amon_NoLeap_hist_r1_gr_200001-200112.nc",
-    monthly(far, 2000),
-    monthly(far, 2001),
-    monthly(near, 2001),
+    monthly("NoLeap", "200001-200012", far),
+    monthly("NoLeap", "200101-200112", far),
+    monthly("NoLeap", "200101-200112", near),
   ]
 
   with_tool(() => {
     expect run_ensemble("NoLeap,noleap", study, paths, "--prefer https://near/ --members 1")
-      == CommandResult { stdout: header + monthly_row(far, 2000) + monthly_row(near, 2001) }
+      == CommandResult { stdout: header + year_row(paths[2], 2000) + year_row(paths[4], 2001) }
   })
 }
 
 test "ensemble judges the stamps of the files that are preferred" with scenarios {
   study = need_columns + "hist,3hr,pr,2000,2001\n"
   paths = [
-    three_hourly("pr", "200001010130-200112312230", far),
-    three_hourly("pr", "200101010000-200112312100", disk),
+    three_hourly("NoLeap", "200001010130-200112312230", far, "pr"),
+    three_hourly("NoLeap", "200101010000-200112312100", disk, "pr"),
   ]
 
   with_tool(() => {
@@ -690,7 +684,7 @@ test "an empty prefix ends each command with 2" with scenarios {
   command = each("check", "pick --from 2000 --to 2000", "ensemble --needs needs.csv")
   with_tool(() => {
     write_file("needs.csv", need_columns + "hist,Amon,tas,2000,2000\n")
-    expect run_on("{command} --prefer /data/ --prefer=", [monthly(disk, 2000)])
+    expect run_on("{command} --prefer /data/ --prefer=", [monthly("NoLeap", "200001-200012", disk)])
       == CommandResult { exit_code: 2, stderr: "modelcal: --prefer: can't be empty (see --help)\n" }
   })
 }
@@ -702,12 +696,12 @@ fn overlap_line(variable: Str, winner: Str, loser: Str) -> Text {
 
 test "rank settles an overlap only within one known revision" with scenarios {
   paths = [
-    monthly("/data/files/d20190101", 2000, "pr"),
-    monthly("https://far/files/d20200101", 2000, "pr"),
-    monthly(disk, 2000, "psl"),
-    monthly(far, 2000, "psl"),
-    monthly(disk, 2000),
-    monthly("https://far/latest", 2000),
+    monthly("NoLeap", "200001-200012", "/data/files/d20190101", "pr"),
+    monthly("NoLeap", "200001-200012", "https://far/files/d20200101", "pr"),
+    monthly("NoLeap", "200001-200012", disk, "psl"),
+    monthly("NoLeap", "200001-200012", far, "psl"),
+    monthly("NoLeap", "200001-200012", disk),
+    monthly("NoLeap", "200001-200012", "https://far/latest"),
   ]
 
   with_tool(() => {
@@ -725,12 +719,15 @@ test "rank settles an overlap only within one known revision" with scenarios {
 
 test "pick and ensemble warn of an outranked file that has no revision" with scenarios {
   command = each("pick --from 2000 --to 2000", "ensemble --needs needs.csv")
-  paths = [monthly(disk, 2000), monthly("https://far/latest", 2000)]
+  paths = [
+    monthly("NoLeap", "200001-200012", disk),
+    monthly("NoLeap", "200001-200012", "https://far/latest"),
+  ]
   with_tool(() => {
     write_file("needs.csv", need_columns + "hist,Amon,tas,2000,2000\n")
     expect run_on("{command} --prefer /data/", paths) == CommandResult {
       exit_code: 1,
-      stdout: header + monthly_row(disk, 2000),
+      stdout: header + year_row(paths[0], 2000),
       stderr: "{overlap_line("tas", paths[0], paths[1])}\n",
     }
   })
@@ -739,16 +736,15 @@ test "pick and ensemble warn of an outranked file that has no revision" with sce
 test "revisions are numbers of any size" with scenarios {
   (nines, one_more) = ("v{"9".repeat(23)}", "v1{"0".repeat(23)}")
   paths = [
-    monthly("/data/{nines}", 2000, "pr"),
-    monthly(one_more, 2000, "pr"),
-    monthly(disk, 2000, "psl"),
-    monthly("v{"0".repeat(23)}1", 2000, "psl"),
-    monthly(disk, 2000),
-    monthly(nines, 2000),
+    monthly("NoLeap", "200001-200012", "/data/{nines}", "pr"),
+    monthly("NoLeap", "200001-200012", one_more, "pr"),
+    monthly("NoLeap", "200001-200012", disk, "psl"),
+    monthly("NoLeap", "200001-200012", "v{"0".repeat(23)}1", "psl"),
+    monthly("NoLeap", "200001-200012", disk),
+    monthly("NoLeap", "200001-200012", nines),
   ]
 
-  rows =
-    monthly_row(one_more, 2000, "pr") + monthly_row(disk, 2000, "psl") + monthly_row(nines, 2000)
+  rows = year_row(paths[1], 2000, "pr") + year_row(paths[2], 2000, "psl") + year_row(paths[5], 2000)
   with_tool(() => {
     expect run_on("pick --prefer /data/ --from 2000 --to 2000", paths)
       == CommandResult { stdout: header + rows }
@@ -756,11 +752,11 @@ test "revisions are numbers of any size" with scenarios {
 }
 
 test "a copy doesn't hide a suspect model" with scenarios {
-  paths: List<Text> = [
-    "{disk}/tas_day_Standard_hist_r1_gn_19000101-19491230.nc",
-    "{disk}/pr_day_Standard_hist_r1_gn_19000101-19491230.nc",
-    "{disk}/psl_day_Standard_hist_r1_gn_19000101-19491231.nc",
-    "{far}/psl_day_Standard_hist_r1_gn_19000101-19491231.nc",
+  paths = [
+    daily("Standard", "19000101-19491230", disk, "tas"),
+    daily("Standard", "19000101-19491230", disk, "pr"),
+    daily("Standard", "19000101-19491231", disk, "psl"),
+    daily("Standard", "19000101-19491231", far, "psl"),
   ]
 
   with_tool(() => {
@@ -792,20 +788,20 @@ const mark = "\u{feff}"
 
 // `cat` leaves each listing's byte-order mark at the start of a line.
 test "joined listings lose no file to a byte-order mark" with scenarios {
+  newer = monthly("NoLeap", "200001-200012", "v2")
+  repeated = monthly("NoLeap", "200001-200012", disk, "pr")
   bare = "psl_Amon_NoLeap_hist_r1_gn_200001-200012.nc"
   lines: List<Text> = [
-    monthly(far, 2000),
-    mark + monthly("v2", 2000),
+    monthly("NoLeap", "200001-200012", far),
+    mark + newer,
     "{mark}# our disk",
     mark,
-    mark + mark + monthly(disk, 2000, "pr"),
-    monthly(disk, 2000, "pr"),
+    mark + mark + repeated,
+    repeated,
     mark + bare,
   ]
 
-  rows = monthly_row(disk, 2000, "pr")
-    + "NoLeap,hist,r1,Amon,psl,gn,noleap,read,2000-01,2000-12,12,0,11,{bare}\n"
-    + monthly_row("v2", 2000)
+  rows = year_row(repeated, 2000, "pr") + year_row(bare, 2000, "psl") + year_row(newer, 2000)
   with_tool(() => {
     expect run_on("pick --prefer https://far/ --from 2000 --to 2000", lines)
       == CommandResult { stdout: header + rows }
@@ -832,7 +828,7 @@ test "a second use of an option is refused, however it's spelled or placed" with
       write_file("{variable}.csv", need_columns + "hist,Amon,{variable},2000,2000\n")
     }
 
-    expect run_command(command, input: monthly(disk, 2000))
+    expect run_command(command, input: monthly("NoLeap", "200001-200012", disk))
       == CommandResult { exit_code: 2, stderr: "modelcal: {option} was given twice (see --help)\n" }
   })
 }
@@ -846,8 +842,13 @@ test "--help says that only --prefer can be repeated" with scenarios {
 }
 
 test "a line with a semicolon or a bar is a bad name" with scenarios {
-  path = monthly(disk, 2000)
-  lines: List<Text> = ["12345;{path}", "12345|{path}", "9,1;{path}", monthly(disk, 2000, "pr")]
+  path = monthly("NoLeap", "200001-200012", disk)
+  lines: List<Text> = [
+    "12345;{path}",
+    "12345|{path}",
+    "9,1;{path}",
+    monthly("NoLeap", "200001-200012", disk, "pr"),
+  ]
   with_tool(() => {
     expect run_on("check", lines) == CommandResult {
       exit_code: 1,

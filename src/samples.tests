@@ -1,4 +1,4 @@
-// Helpers for the tests of whatever takes an Archive.
+// The sample declarations, archives and paths that the tests share.
 import ./archive { Archive, Listing }
 import ./calendars { Calendars }
 import ./declarations
@@ -15,7 +15,18 @@ pub fn sample_archive(paths: [Text], calendars: Calendars, prefixes: [Text] = []
   Archive(listing, declared, calendars, prefixes)
 }
 
-// Returns the path of a daily file.
-pub fn daily(model: Str, dates: Str, folder: Str = "v1") -> Text {
-  "{folder}/tas_day_{model}_hist_r1_gn_{dates}.nc"
+fn sample_path(table_id: Str, model: Str, dates: Str, folder: Str, variable: Str) -> Text {
+  "{folder}/{variable}_{table_id}_{model}_hist_r1_gn_{dates}.nc"
+}
+
+pub fn monthly(model: Str, dates: Str, folder: Str = "v1", variable: Str = "tas") -> Text {
+  sample_path("Amon", model, dates, folder, variable)
+}
+
+pub fn daily(model: Str, dates: Str, folder: Str = "v1", variable: Str = "tas") -> Text {
+  sample_path("day", model, dates, folder, variable)
+}
+
+pub fn three_hourly(model: Str, dates: Str, folder: Str = "v1", variable: Str = "tas") -> Text {
+  sample_path("3hr", model, dates, folder, variable)
 }
