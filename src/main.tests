@@ -2,8 +2,18 @@
 import server/scenarios { CommandResult, run_command, write_file }
 import ./samples { daily, monthly, sample_calendars, three_hourly }
 
-fn with_tool(scene: fn()) {
-  scenarios.run(main, autostart: false, files: [("calendars.csv", sample_calendars)], scene)
+const calendar_columns = "model,calendar\n"
+const need_columns = "experiment,table,variable,from,to\n"
+const sample_study = need_columns + "hist,Amon,tas,2000,2000\n"
+
+// The machine has `declared` in calendars.csv, and `study` in needs.csv.
+fn with_tool(declared: Str = sample_calendars, study: Str = sample_study, scene: fn()) {
+  scenarios.run(
+    main,
+    autostart: false,
+    files: [("calendars.csv", declared), ("needs.csv", study)],
+    scene,
+  )
 }
 
 // Runs a command with these paths as its listing.
@@ -283,9 +293,8 @@ test "a Julian leap day isn't a sign against a calendar that has it" with scenar
     daily("U", "15000101-15000228"),
   ]
 
-  with_tool(() => {
-    declared = "model,calendar\nP,proleptic_gregorian\nS,standard\nT,standard\nU,gregorian\n"
-    write_file("calendars.csv", declared)
+  declared = calendar_columns + "P,proleptic_gregorian\nS,standard\nT,standard\nU,gregorian\n"
+  with_tool(declared, () => {
     expect run_on("check", paths) == CommandResult {
       exit_code: 1,
       stdout: """
@@ -301,14 +310,6 @@ test "a Julian leap day isn't a sign against a calendar that has it" with scenar
         """,
     }
   })
-}
-
-const need_columns = "experiment,table,variable,from,to\n"
-
-fn run_ensemble(declared: Str, study: Str, paths: [Text], options: Str = "") -> CommandResult {
-  write_file("calendars.csv", "model,calendar\n{declared}")
-  write_file("needs.csv", study)
-  run_on("ensemble --needs needs.csv {options}".trim(), paths)
 }
 
 test "ensemble takes each model's first complete member" with scenarios {
@@ -348,8 +349,8 @@ test "ensemble takes each model's first complete member" with scenarios {
     }
   }
 
-  with_tool(() => {
-    expect run_ensemble("A,noleap\nB,360_day", study, paths, "--members 1") == CommandResult {
+  with_tool(calendar_columns + "A,noleap\nB,360_day", study, () => {
+    expect run_on("ensemble --needs needs.csv --members 1", paths) == CommandResult {
       stdout: header + rows,
       stderr: "passed over: A r1i1p1f1: ssp585 Amon pr isn't listed\n",
     }
@@ -373,9 +374,9 @@ test "ensemble prints members by their numbers, and each need's own rows" with s
     rows.add("A,historical,{label},Amon,tas,gn,noleap,read,2000-06,2001-01,8,5,12,{path}\n")
   }
 
-  with_tool(() => {
+  with_tool(calendar_columns + "A,noleap", study, () => {
     options = each("", "--members 7", "--members {"9".repeat(30)}")
-    expect run_ensemble("A,noleap", study, paths, options)
+    expect run_on("ensemble --needs needs.csv {options}", paths)
       == CommandResult { stdout: header + rows }
   })
 }
@@ -404,8 +405,8 @@ test "ensemble keeps a variable on one grid" with scenarios {
     rows.add("v1/tos_Omon_A_ssp585_{label}_{grid}_201501-201512.nc\n")
   }
 
-  with_tool(() => {
-    expect run_ensemble("A,gregorian", study, paths) == CommandResult {
+  with_tool(calendar_columns + "A,gregorian", study, () => {
+    expect run_on("ensemble --needs needs.csv", paths) == CommandResult {
       stdout: header + rows,
       stderr: "passed over: A r2i1p1f1: ssp585 Omon tos changes grid\n",
     }
@@ -424,8 +425,8 @@ test "ensemble counts a need's days by each model's calendar" with scenarios {
   ]
 
   run = "historical,r1i1p1f1,day,pr,gn"
-  with_tool(() => {
-    expect run_ensemble("U,360_day\nN,noleap\nR,real", study, paths) == CommandResult {
+  with_tool(calendar_columns + "U,360_day\nN,noleap\nR,real", study, () => {
+    expect run_on("ensemble --needs needs.csv", paths) == CommandResult {
       stdout: header + """
         N,{run},noleap,read,2000-01-01,2000-12-31,365,0,364,{paths[2]}
         U,{run},360_day,read,2000-01-01,2000-01-30,30,360,389,{paths[0]}
@@ -445,8 +446,8 @@ test "ensemble exits with 1 if it chooses nobody" with scenarios {
     "v1/pr_3hr_A_historical_r1i1p1f1_gn_200101010000-200112312100.nc",
   ]
 
-  with_tool(() => {
-    expect run_ensemble("A,noleap", study, paths) == CommandResult {
+  with_tool(calendar_columns + "A,noleap", study, () => {
+    expect run_on("ensemble --needs needs.csv", paths) == CommandResult {
       exit_code: 1,
       stdout: header,
       stderr: """
@@ -464,8 +465,8 @@ test "ensemble can choose a series with an unsettled overlap" with scenarios {
   paths = ["b/{first}", "a/{first}", "v1/tas_Amon_A_historical_r2i1p1f1_gn_200001-200012.nc"]
   row = "A,historical,r1i1p1f1,Amon,tas,gn,noleap,read,2000-01,2000-12,12,0,11,a/{first}"
   place = "A historical r1i1p1f1 Amon tas gn, 2000-01 to 2000-12 (12 steps)"
-  with_tool(() => {
-    expect run_ensemble("A,noleap", study, paths, "--members 1") == CommandResult {
+  with_tool(calendar_columns + "A,noleap", study, () => {
+    expect run_on("ensemble --needs needs.csv --members 1", paths) == CommandResult {
       exit_code: 1,
       stdout: "{header}{row}\n",
       stderr: "overlap: {place}: a/{first} is used, but isn't known to be newer than b/{first}\n",
@@ -482,35 +483,35 @@ test "ensemble reports the listing's problems, and then who was passed over" wit
   ]
 
   row = "U,historical,r1i1p1f1,day,pr,gn,360_day,read,2000-02-29,2000-02-30,2,58,59,{paths[0]}"
-  with_tool(() => {
-    expect run_ensemble("U,360_day\nN,noleap", study, paths, each("", "--members 1"))
-      == CommandResult {
-        exit_code: 1,
-        stdout: "{header}{row}\n",
-        stderr: """
-          left out: {paths[2]}: it ends before it starts
-          passed over: N r1i1p1f1: historical day pr has no days
-          passed over: U r2i1p1f1: historical day pr lacks 2 steps
+  with_tool(calendar_columns + "U,360_day\nN,noleap", study, () => {
+    expect run_on("ensemble --needs needs.csv {each("", "--members 1")}", paths) == CommandResult {
+      exit_code: 1,
+      stdout: "{header}{row}\n",
+      stderr: """
+        left out: {paths[2]}: it ends before it starts
+        passed over: N r1i1p1f1: historical day pr has no days
+        passed over: U r2i1p1f1: historical day pr lacks 2 steps
 
-          """,
-      }
+        """,
+    }
   })
 }
 
 test "bad needs or a bad number of members end ensemble with 2" with scenarios {
   study = need_columns + "historical,Amon,tas,2000,2000\n"
   paths: List<Text> = ["a/v1/tas_Amon_A_historical_r1i1p1f1_gn_200001-200012.nc"]
-  with_tool(() => {
-    expect run_ensemble("A,noleap", study + "ssp585,Amon,tas,2100,2015\n", paths)
-      == CommandResult { exit_code: 2, stderr: "modelcal: needs.csv: line 3: from is after to\n" }
-    expect run_on("ensemble --needs x", paths)
-      == CommandResult { exit_code: 2, stderr: "modelcal: x: no such file or folder\n" }
-
-    options = "--members={each("0", "00", "-1", "1.5", "all", "")}"
-    expect run_ensemble("A,noleap", study, paths, options) == CommandResult {
+  with_tool(calendar_columns + "A,noleap", study, () => {
+    members = each("0", "00", "-1", "1.5", "all", "")
+    expect run_on("ensemble --needs needs.csv --members={members}", paths) == CommandResult {
       exit_code: 2,
       stderr: "modelcal: --members must be a whole number above 0\n",
     }
+
+    write_file("needs.csv", study + "ssp585,Amon,tas,2100,2015\n")
+    expect run_on("ensemble --needs needs.csv", paths)
+      == CommandResult { exit_code: 2, stderr: "modelcal: needs.csv: line 3: from is after to\n" }
+    expect run_on("ensemble --needs x", paths)
+      == CommandResult { exit_code: 2, stderr: "modelcal: x: no such file or folder\n" }
   })
 }
 
@@ -521,8 +522,8 @@ test "a need for a fixed field ends ensemble with 2, though the file is listed" 
     "/data/v1/areacella_fx_A_historical_r1i1p1f1_gn.nc",
   ]
 
-  with_tool(() => {
-    expect run_ensemble("A,noleap\nB,360_day", study, paths) == CommandResult {
+  with_tool(calendar_columns + "A,noleap\nB,360_day", study, () => {
+    expect run_on("ensemble --needs needs.csv", paths) == CommandResult {
       exit_code: 2,
       stderr: "modelcal: needs.csv: line 3: the table fx gives no length of step\n",
     }
@@ -657,8 +658,8 @@ test "rank chooses ensemble's files, but not its members or grids" with scenario
     monthly("NoLeap", "200101-200112", near),
   ]
 
-  with_tool(() => {
-    expect run_ensemble("NoLeap,noleap", study, paths, "--prefer https://near/ --members 1")
+  with_tool(calendar_columns + "NoLeap,noleap", study, () => {
+    expect run_on("ensemble --needs needs.csv --prefer https://near/ --members 1", paths)
       == CommandResult { stdout: header + year_row(paths[2], 2000) + year_row(paths[4], 2001) }
   })
 }
@@ -670,9 +671,9 @@ test "ensemble judges the stamps of the files that are preferred" with scenarios
     three_hourly("NoLeap", "200101010000-200112312100", disk, "pr"),
   ]
 
-  with_tool(() => {
-    expect run_ensemble("NoLeap,noleap", study, paths, "--prefer https://far/").exit_code == 0
-    expect run_ensemble("NoLeap,noleap", study, paths, "--prefer /data/") == CommandResult {
+  with_tool(calendar_columns + "NoLeap,noleap", study, () => {
+    expect run_on("ensemble --needs needs.csv --prefer https://far/", paths).exit_code == 0
+    expect run_on("ensemble --needs needs.csv --prefer /data/", paths) == CommandResult {
       exit_code: 1,
       stdout: header,
       stderr: "passed over: NoLeap r1: hist 3hr pr has mixed stamps\nno member meets every need\n",
@@ -683,7 +684,6 @@ test "ensemble judges the stamps of the files that are preferred" with scenarios
 test "an empty prefix ends each command with 2" with scenarios {
   command = each("check", "pick --from 2000 --to 2000", "ensemble --needs needs.csv")
   with_tool(() => {
-    write_file("needs.csv", need_columns + "hist,Amon,tas,2000,2000\n")
     expect run_on("{command} --prefer /data/ --prefer=", [monthly("NoLeap", "200001-200012", disk)])
       == CommandResult { exit_code: 2, stderr: "modelcal: --prefer: can't be empty (see --help)\n" }
   })
@@ -724,7 +724,6 @@ test "pick and ensemble warn of an outranked file that has no revision" with sce
     monthly("NoLeap", "200001-200012", "https://far/latest"),
   ]
   with_tool(() => {
-    write_file("needs.csv", need_columns + "hist,Amon,tas,2000,2000\n")
     expect run_on("{command} --prefer /data/", paths) == CommandResult {
       exit_code: 1,
       stdout: header + year_row(paths[0], 2000),
