@@ -6,6 +6,15 @@ const calendar_columns = "model,calendar\n"
 const need_columns = "experiment,table,variable,from,to\n"
 const sample_study = need_columns + "hist,Amon,tas,2000,2000\n"
 
+const header = "model,experiment,member,table,variable,grid,calendar,status,"
+  + "first_time,last_time,steps,first_index,last_index,file\n"
+
+const disk = "/data/v1"
+const near = "https://near/v1"
+const far = "https://far/v1"
+
+const mark = "\u{feff}"
+
 // The machine has `declared` in calendars.csv, and `study` in needs.csv.
 fn with_tool(declared: Str = sample_calendars, study: Str = sample_study, scene: fn()) {
   scenarios.run(
@@ -21,32 +30,22 @@ fn run_on(command: Str, paths: [Text]) -> CommandResult {
   run_command("{command} --calendars calendars.csv -", input: paths.join("\n"))
 }
 
-test "check exits with 1 only for a problem" with scenarios {
-  (older, newer) =
-    (daily("Day360", "20000101-20000230"), daily("Day360", "20000230-20000230", "v2"))
-  with_tool(() => {
-    expect run_on("check", [older])
-      == CommandResult { stdout: "1 series, 1 usable file, 0 problems\n" }
-    expect run_on("check", [older, newer]).exit_code == 0
-    expect run_on("check", [older, daily("Day360", "20000303-20000330")]) == CommandResult {
-      exit_code: 1,
-      stdout: """
-        gap: Day360 hist r1 day tas gn, 2000-03-01 to 2000-03-02 (2 steps)
-        1 series, 2 usable files, 1 problem
-
-        """,
-    }
-  })
+// Returns pick's row for all of a file of NoLeap's that has the months of one year.
+fn year_row(path: Str, year: Int, variable: Str = "tas") -> Text {
+  "NoLeap,hist,r1,Amon,{variable},gn,noleap,read,{year}-01,{year}-12,12,0,11,{path}\n"
 }
 
-test "several listings are read as one" with scenarios {
-  with_tool(() => {
-    write_file("a", "{daily("Real", "20000101-20000131")}\r\n")
-    write_file("b", "\u{feff}{daily("Real", "20000201-20000229")}")
-    expect run_command("check -c calendars.csv a b a")
-      == CommandResult { stdout: "1 series, 2 usable files, 0 problems\n" }
-  })
+fn overlap_line(variable: Str, winner: Str, loser: Str) -> Text {
+  "overlap: NoLeap hist r1 Amon {variable} gn, 2000-01 to 2000-12 (12 steps): "
+    + "{winner} is used, but isn't known to be newer than {loser}"
 }
+
+fn mixed_stamps_line(first: Str, other: Str) -> Text {
+  "mixed stamps: NoLeap hist r1 3hr pr gn: {first} and {other} "
+    + "are stamped at different times in their steps"
+}
+
+// --- Options and refused input ---
 
 test "input that can't be read ends the command with 2" with scenarios {
   with_tool(() => {
@@ -63,21 +62,307 @@ test "input that can't be read ends the command with 2" with scenarios {
   })
 }
 
-const header = "model,experiment,member,table,variable,grid,calendar,status,"
-  + "first_time,last_time,steps,first_index,last_index,file\n"
+test "bad needs or a bad number of members end ensemble with 2" with scenarios {
+  study = need_columns + "historical,Amon,tas,2000,2000\n"
+  paths: List<Text> = ["a/v1/tas_Amon_A_historical_r1i1p1f1_gn_200001-200012.nc"]
+  with_tool(calendar_columns + "A,noleap", study, () => {
+    members = each("0", "00", "-1", "1.5", "all", "")
+    expect run_on("ensemble --needs needs.csv --members={members}", paths) == CommandResult {
+      exit_code: 2,
+      stderr: "modelcal: --members must be a whole number above 0\n",
+    }
 
-test "pick reads around a newer revision, and counts by each model's calendar" with scenarios {
-  whole = daily("Day360", "19990101-20001230")
-  mended = daily("Day360", "20000229-20000230", "v2")
-  name = "pr_3hr_Real_hist_r1_gn_200002010130-200003312230.nc"
-  (real, quoted) = ("a\"b/v1/{name}", "\"a\"\"b/v1/{name}\"")
+    write_file("needs.csv", study + "ssp585,Amon,tas,2100,2015\n")
+    expect run_on("ensemble --needs needs.csv", paths)
+      == CommandResult { exit_code: 2, stderr: "modelcal: needs.csv: line 3: from is after to\n" }
+    expect run_on("ensemble --needs x", paths)
+      == CommandResult { exit_code: 2, stderr: "modelcal: x: no such file or folder\n" }
+  })
+}
+
+test "a need for a fixed field ends ensemble with 2, though the file is listed" with scenarios {
+  study = need_columns + "historical,Amon,tas,2000,2000\nhistorical,fx,areacella,2000,2000\n"
+  paths: List<Text> = [
+    "/data/v1/tas_Amon_A_historical_r1i1p1f1_gn_200001-200012.nc",
+    "/data/v1/areacella_fx_A_historical_r1i1p1f1_gn.nc",
+  ]
+
+  with_tool(calendar_columns + "A,noleap\nB,360_day", study, () => {
+    expect run_on("ensemble --needs needs.csv", paths) == CommandResult {
+      exit_code: 2,
+      stderr: "modelcal: needs.csv: line 3: the table fx gives no length of step\n",
+    }
+  })
+}
+
+test "an empty prefix ends each command with 2" with scenarios {
+  command = each("check", "pick --from 2000 --to 2000", "ensemble --needs needs.csv")
   with_tool(() => {
-    expect run_on("pick --from 2000-02 --to 2000-03", [real, mended, whole]) == CommandResult {
-      stdout: header + """
-        Day360,hist,r1,day,tas,gn,360_day,read,2000-02-01,2000-02-28,28,390,417,{whole}
-        Day360,hist,r1,day,tas,gn,360_day,read,2000-02-29,2000-02-30,2,0,1,{mended}
-        Day360,hist,r1,day,tas,gn,360_day,read,2000-03-01,2000-03-30,30,420,449,{whole}
-        Real,hist,r1,3hr,pr,gn,real,read,2000-02-01T01:30,2000-03-31T22:30,480,0,479,{quoted}
+    expect run_on("{command} --prefer /data/ --prefer=", [monthly("NoLeap", "200001-200012", disk)])
+      == CommandResult { exit_code: 2, stderr: "modelcal: --prefer: can't be empty (see --help)\n" }
+  })
+}
+
+test "a second use of an option is refused, however it's spelled or placed" with scenarios {
+  (option, command) = each(
+    ("--needs", "ensemble --calendars calendars.csv --needs pr.csv --needs tas.csv -"),
+    ("--needs", "ensemble --needs=tas.csv -c calendars.csv - --needs tas.csv"),
+    ("--members", "ensemble -c calendars.csv --members 1 --needs tas.csv --members=1 -"),
+    ("--from", "pick -c calendars.csv --from 1999 --to 2000 --from 2000 -"),
+    ("--to", "pick -c calendars.csv --from 2000 --to 2000 - --to=2000"),
+    ("--calendars", "check --calendars calendars.csv --calendars=calendars.csv -"),
+    ("--calendars", "check -c calendars.csv --calendars calendars.csv -"),
+    ("--calendars", "check --calendars calendars.csv - -ccalendars.csv"),
+    ("--calendars", "-c calendars.csv -c calendars.csv check -"),
+    ("--calendars", "-c calendars.csv check --calendars calendars.csv -"),
+    ("--calendars", "--calendars calendars.csv pick --from 2000 --to 2000 -c calendars.csv -"),
+  )
+
+  with_tool(() => {
+    for variable in ["pr", "tas"] {
+      write_file("{variable}.csv", need_columns + "hist,Amon,{variable},2000,2000\n")
+    }
+
+    expect run_command(command, input: monthly("NoLeap", "200001-200012", disk))
+      == CommandResult { exit_code: 2, stderr: "modelcal: {option} was given twice (see --help)\n" }
+  })
+}
+
+test "--help says that only --prefer can be repeated" with scenarios {
+  with_tool(() => {
+    help = run_command("{each("check", "pick", "ensemble")} --help").stdout
+    repeatable = help.lines().filter(line => line.contains("repeated"))
+    expect repeatable.size == 1 and repeatable[0].starts_with("  --prefer ")
+  })
+}
+
+// --- Reading listings ---
+
+test "several listings are read as one" with scenarios {
+  with_tool(() => {
+    write_file("a", "{daily("Real", "20000101-20000131")}\r\n")
+    write_file("b", "\u{feff}{daily("Real", "20000201-20000229")}")
+    expect run_command("check -c calendars.csv a b a")
+      == CommandResult { stdout: "1 series, 2 usable files, 0 problems\n" }
+  })
+}
+
+test "a listing is read alike whichever way its lines end" with scenarios {
+  lines: List<Text> = [
+    "# mended",
+    daily("Real", "20000101-20000131", "v2"),
+    "# more",
+    daily("Real", "20000201-20000229"),
+  ]
+  with_tool(() => {
+    write_file("old", daily("Real", "20000101-20000131"))
+    write_file("new", lines.join(each("\n", "\r\n", "\r")))
+    expect run_command("check -c calendars.csv old new").stdout
+      .ends_with("\n1 series, 3 usable files, 0 problems\n")
+  })
+}
+
+// `cat` leaves each listing's byte-order mark at the start of a line.
+test "joined listings lose no file to a byte-order mark" with scenarios {
+  newer = monthly("NoLeap", "200001-200012", "v2")
+  repeated = monthly("NoLeap", "200001-200012", disk, "pr")
+  bare = "psl_Amon_NoLeap_hist_r1_gn_200001-200012.nc"
+  lines: List<Text> = [
+    monthly("NoLeap", "200001-200012", far),
+    mark + newer,
+    "{mark}# our disk",
+    mark,
+    mark + mark + repeated,
+    repeated,
+    mark + bare,
+  ]
+
+  rows = year_row(repeated, 2000, "pr") + year_row(bare, 2000, "psl") + year_row(newer, 2000)
+  with_tool(() => {
+    expect run_on("pick --prefer https://far/ --from 2000 --to 2000", lines)
+      == CommandResult { stdout: header + rows }
+  })
+}
+
+// --- Bad names ---
+
+test "a line that isn't UTF-8 is one problem, however often it's listed" with scenarios {
+  with_tool(() => {
+    write_file("a", concat([daily("Real", "20000101-20000131"), "\nm", [0xe9], "mo\n"]))
+    expect run_command("check -c calendars.csv a a") == CommandResult {
+      exit_code: 1,
+      stdout: "bad name: m\u{fffd}mo isn't UTF-8\n1 series, 1 usable file, 1 problem\n",
+    }
+  })
+}
+
+// `cat` makes such a line of two listings, if the first doesn't end in a line break.
+test "two paths on one line aren't taken for one file" with scenarios {
+  older = daily("Real", "20000101-20000131", "/data/v1")
+  joined =
+    daily("Real", "20000101-20000131", "/data/v2") + daily("Real", "20000201-20000229", "/data/v2")
+  with_tool(() => {
+    expect run_on("pick --from 2000-01 --to 2000-01", [older, joined]) == CommandResult {
+      exit_code: 1,
+      stdout: "{header}Real,hist,r1,day,tas,gn,real,read,2000-01-01,2000-01-31,31,0,30,{older}\n",
+      stderr: "bad name: {joined} has more than one file name\n",
+    }
+  })
+}
+
+test "a line with other columns is a bad name, unless it has an earlier reason" with scenarios {
+  name = "tas_day_NoLeap_hist_r1_gn_20000101-20001231.nc"
+  lines: List<Text> = [
+    "# from sha256sum, and a catalogue",
+    "9f86d081  ./d/v2/{name}",
+    "CMIP,A,tas,/d/v1/{name}",
+    "9f86d081  {name}",
+    "my data/v1/orog_fx_NoLeap_hist_r1_gn.nc",
+    "total 48",
+    "v2/{name} v1/{name}",
+    "  my%20data/v1/{name}\t",
+  ]
+
+  with_tool(() => {
+    expect run_on("check", lines) == CommandResult {
+      exit_code: 1,
+      stdout: """
+        bad name: 9f86d081  ./d/v2/{name} has a space, a tab or a comma
+        bad name: 9f86d081  {name} has a space, a tab or a comma
+        bad name: CMIP,A,tas,/d/v1/{name} has a space, a tab or a comma
+        bad name: my data/v1/orog_fx_NoLeap_hist_r1_gn.nc has a space, a tab or a comma
+        bad name: total 48 isn't a CMIP6 file name
+        bad name: v2/{name} v1/{name} has more than one file name
+        1 series, 1 usable file, 6 problems
+
+        """,
+    }
+  })
+}
+
+test "a line with a semicolon or a bar is a bad name" with scenarios {
+  path = monthly("NoLeap", "200001-200012", disk)
+  lines: List<Text> = [
+    "12345;{path}",
+    "12345|{path}",
+    "9,1;{path}",
+    monthly("NoLeap", "200001-200012", disk, "pr"),
+  ]
+  with_tool(() => {
+    expect run_on("check", lines) == CommandResult {
+      exit_code: 1,
+      stdout: """
+        bad name: 12345;{path} has a semicolon or a bar
+        bad name: 12345|{path} has a semicolon or a bar
+        bad name: 9,1;{path} has a space, a tab or a comma
+        1 series, 1 usable file, 3 problems
+
+        """,
+    }
+  })
+}
+
+test "pick doesn't print another column as part of a file" with scenarios {
+  older = daily("NoLeap", "20000101-20001231", "d/v1")
+  newer = daily("NoLeap", "20000101-20001231", "d/v2")
+  row = "NoLeap,hist,r1,day,tas,gn,noleap,read,2000-02-01,2000-02-28,28,31,58,{older}"
+  with_tool(() => {
+    expect run_on("pick --from 2000-02 --to 2000-02", ["1024\t{newer}", older]) == CommandResult {
+      exit_code: 1,
+      stdout: "{header}{row}\n",
+      stderr: "bad name: 1024\u{fffd}{newer} has a space, a tab or a comma\n",
+    }
+  })
+}
+
+// --- Suspect calendars ---
+
+test "pick warns of a doubtful calendar, and of a tie that's inside the period" with scenarios {
+  tied = [daily("Real", "20000101-20000229"), daily("Real", "20000201-20000331")]
+  with_tool(() => {
+    expect run_on("pick --from 2000-01 --to 2000-01", tied).exit_code == 0
+    inside = run_on("pick --from 2000-02 --to 2000-02", tied)
+    expect inside.exit_code == 1 and inside.stderr.starts_with("overlap: ")
+
+    doubtful = run_on("pick --from 2000-06 --to 2000-06", [daily("Real", "20000101-20001230")])
+    expect doubtful.exit_code == 1 and doubtful.stderr.starts_with("suspect: ")
+  })
+}
+
+test "a copy doesn't hide a suspect model" with scenarios {
+  paths = [
+    daily("Standard", "19000101-19491230", disk, "tas"),
+    daily("Standard", "19000101-19491230", disk, "pr"),
+    daily("Standard", "19000101-19491231", disk, "psl"),
+    daily("Standard", "19000101-19491231", far, "psl"),
+  ]
+
+  with_tool(() => {
+    expect run_on("check --prefer /data/", paths) == CommandResult {
+      exit_code: 1,
+      stdout: """
+        suspect: Standard is declared real, but its files point to 360_day (2 for, 1 against)
+        3 series, 4 usable files, 1 problem
+
+        """,
+    }
+  })
+}
+
+test "copies and older revisions don't make a model suspect" with scenarios {
+  march = ["/data/v3", "https://near/v3", "https://far/v2", far].map(
+    folder => daily("NoLeap", "20000301-20000330", folder)
+  )
+  earlier =
+    ["20000101-20000131", "20000201-20000228"].map(dates => daily("NoLeap", dates, "/data/v3"))
+  row = "NoLeap,hist,r1,day,tas,gn,noleap,read,2000-03-01,2000-03-30,30,0,29,{march[0]}"
+  with_tool(() => {
+    expect run_on("pick --prefer /data/ --from 2000-03-01 --to 2000-03-30", earlier + march)
+      == CommandResult { stdout: "{header}{row}\n" }
+  })
+}
+
+test "a Julian leap day isn't a sign against a calendar that has it" with scenarios {
+  paths = [
+    daily("P", "15000101-15000229"),
+    daily("S", "15000101-15000229"),
+    daily("T", "15000101-15001230"),
+    daily("U", "15000101-15000228"),
+  ]
+
+  declared = calendar_columns + "P,proleptic_gregorian\nS,standard\nT,standard\nU,gregorian\n"
+  with_tool(declared, () => {
+    expect run_on("check", paths) == CommandResult {
+      exit_code: 1,
+      stdout: """
+        suspect: P is declared real, but its files point to 360_day (1 for, 0 against)
+        suspect: T is declared real, but its files point to 360_day (1 for, 0 against)
+        suspect: U is declared real, but its files point to noleap (1 for, 0 against)
+        left out: {paths[0]}: 1500-02-29 isn't in the real calendar
+        left out: {paths[1]}: its model's calendar is Julian before 1582-10-15
+        left out: {paths[2]}: its model's calendar is Julian before 1582-10-15
+        left out: {paths[3]}: its model's calendar is Julian before 1582-10-15
+        4 series, 0 usable files, 7 problems
+
+        """,
+    }
+  })
+}
+
+// --- Gaps and periods ---
+
+test "check exits with 1 only for a problem" with scenarios {
+  (older, newer) =
+    (daily("Day360", "20000101-20000230"), daily("Day360", "20000230-20000230", "v2"))
+  with_tool(() => {
+    expect run_on("check", [older])
+      == CommandResult { stdout: "1 series, 1 usable file, 0 problems\n" }
+    expect run_on("check", [older, newer]).exit_code == 0
+    expect run_on("check", [older, daily("Day360", "20000303-20000330")]) == CommandResult {
+      exit_code: 1,
+      stdout: """
+        gap: Day360 hist r1 day tas gn, 2000-03-01 to 2000-03-02 (2 steps)
+        1 series, 2 usable files, 1 problem
 
         """,
     }
@@ -102,30 +387,6 @@ test "one run's files don't fill another's period" with scenarios {
   })
 }
 
-test "pick doesn't fall back on an older revision in silence" with scenarios {
-  older = daily("Real", "20000101-20000131")
-  broken = daily("Real", "20000101-20000231", "v2")
-  with_tool(() => {
-    expect run_on("pick --from 2000-01 --to 2000-01", [older, broken]) == CommandResult {
-      exit_code: 1,
-      stdout: "{header}Real,hist,r1,day,tas,gn,real,read,2000-01-01,2000-01-31,31,0,30,{older}\n",
-      stderr: "left out: {broken}: 2000-02-31 isn't in the real calendar\n",
-    }
-  })
-}
-
-test "pick warns of a doubtful calendar, and of a tie that's inside the period" with scenarios {
-  tied = [daily("Real", "20000101-20000229"), daily("Real", "20000201-20000331")]
-  with_tool(() => {
-    expect run_on("pick --from 2000-01 --to 2000-01", tied).exit_code == 0
-    inside = run_on("pick --from 2000-02 --to 2000-02", tied)
-    expect inside.exit_code == 1 and inside.stderr.starts_with("overlap: ")
-
-    doubtful = run_on("pick --from 2000-06 --to 2000-06", [daily("Real", "20000101-20001230")])
-    expect doubtful.exit_code == 1 and doubtful.stderr.starts_with("suspect: ")
-  })
-}
-
 test "a period may have no days in a model's calendar" with scenarios {
   with_tool(() => {
     paths = [daily("NoLeap", "20000101-20001231")]
@@ -139,49 +400,206 @@ test "a period may have no days in a model's calendar" with scenarios {
   })
 }
 
-// `cat` makes such a line of two listings, if the first doesn't end in a line break.
-test "two paths on one line aren't taken for one file" with scenarios {
-  older = daily("Real", "20000101-20000131", "/data/v1")
-  joined =
-    daily("Real", "20000101-20000131", "/data/v2") + daily("Real", "20000201-20000229", "/data/v2")
+// --- Revisions ---
+
+test "pick reads around a newer revision, and counts by each model's calendar" with scenarios {
+  whole = daily("Day360", "19990101-20001230")
+  mended = daily("Day360", "20000229-20000230", "v2")
+  name = "pr_3hr_Real_hist_r1_gn_200002010130-200003312230.nc"
+  (real, quoted) = ("a\"b/v1/{name}", "\"a\"\"b/v1/{name}\"")
   with_tool(() => {
-    expect run_on("pick --from 2000-01 --to 2000-01", [older, joined]) == CommandResult {
+    expect run_on("pick --from 2000-02 --to 2000-03", [real, mended, whole]) == CommandResult {
+      stdout: header + """
+        Day360,hist,r1,day,tas,gn,360_day,read,2000-02-01,2000-02-28,28,390,417,{whole}
+        Day360,hist,r1,day,tas,gn,360_day,read,2000-02-29,2000-02-30,2,0,1,{mended}
+        Day360,hist,r1,day,tas,gn,360_day,read,2000-03-01,2000-03-30,30,420,449,{whole}
+        Real,hist,r1,3hr,pr,gn,real,read,2000-02-01T01:30,2000-03-31T22:30,480,0,479,{quoted}
+
+        """,
+    }
+  })
+}
+
+test "pick doesn't fall back on an older revision in silence" with scenarios {
+  older = daily("Real", "20000101-20000131")
+  broken = daily("Real", "20000101-20000231", "v2")
+  with_tool(() => {
+    expect run_on("pick --from 2000-01 --to 2000-01", [older, broken]) == CommandResult {
       exit_code: 1,
       stdout: "{header}Real,hist,r1,day,tas,gn,real,read,2000-01-01,2000-01-31,31,0,30,{older}\n",
-      stderr: "bad name: {joined} has more than one file name\n",
+      stderr: "left out: {broken}: 2000-02-31 isn't in the real calendar\n",
     }
   })
 }
 
-test "a line that isn't UTF-8 is one problem, however often it's listed" with scenarios {
+test "revisions are numbers of any size" with scenarios {
+  (nines, one_more) = ("v{"9".repeat(23)}", "v1{"0".repeat(23)}")
+  paths = [
+    monthly("NoLeap", "200001-200012", "/data/{nines}", "pr"),
+    monthly("NoLeap", "200001-200012", one_more, "pr"),
+    monthly("NoLeap", "200001-200012", disk, "psl"),
+    monthly("NoLeap", "200001-200012", "v{"0".repeat(23)}1", "psl"),
+    monthly("NoLeap", "200001-200012", disk),
+    monthly("NoLeap", "200001-200012", nines),
+  ]
+
+  rows = year_row(paths[1], 2000, "pr") + year_row(paths[2], 2000, "psl") + year_row(paths[5], 2000)
   with_tool(() => {
-    write_file("a", concat([daily("Real", "20000101-20000131"), "\nm", [0xe9], "mo\n"]))
-    expect run_command("check -c calendars.csv a a") == CommandResult {
-      exit_code: 1,
-      stdout: "bad name: m\u{fffd}mo isn't UTF-8\n1 series, 1 usable file, 1 problem\n",
-    }
+    expect run_on("pick --prefer /data/ --from 2000 --to 2000", paths)
+      == CommandResult { stdout: header + rows }
   })
 }
 
-test "a listing is read alike whichever way its lines end" with scenarios {
-  lines: List<Text> = [
-    "# mended",
-    daily("Real", "20000101-20000131", "v2"),
-    "# more",
-    daily("Real", "20000201-20000229"),
+// --- Ranks ---
+
+test "pick takes each step from the best-ranked copy" with scenarios {
+  paths = [
+    monthly("NoLeap", "200001-200012", far),
+    monthly("NoLeap", "200001-200012", near),
+    monthly("NoLeap", "200001-200012", disk),
+    monthly("NoLeap", "200101-200112", far),
+    monthly("NoLeap", "200101-200112", disk),
+    monthly("NoLeap", "200201-200212", far),
+  ]
+
+  rows = year_row(paths[1], 2000) + year_row(paths[4], 2001) + year_row(paths[5], 2002)
+  with_tool(() => {
+    expect run_on("pick --prefer https://near/ --prefer /data/ --from 2000 --to 2002", paths)
+      == CommandResult { stdout: header + rows }
+  })
+}
+
+test "a preferred file splits a row" with scenarios {
+  whole = daily("Day360", "20000101-20011230", far)
+  february = daily("Day360", "20000201-20000230", disk)
+  with_tool(() => {
+    expect run_on("pick --prefer /data/ --from 2000 --to 2000", [whole, february])
+      == CommandResult {
+        stdout: header + """
+          Day360,hist,r1,day,tas,gn,360_day,read,2000-01-01,2000-01-30,30,0,29,{whole}
+          Day360,hist,r1,day,tas,gn,360_day,read,2000-02-01,2000-02-30,30,0,29,{february}
+          Day360,hist,r1,day,tas,gn,360_day,read,2000-03-01,2000-12-30,300,60,359,{whole}
+
+          """,
+      }
+  })
+}
+
+test "a preferred file doesn't beat a newer revision" with scenarios {
+  paths = [
+    monthly("NoLeap", "200001-200012", disk),
+    monthly("NoLeap", "200001-200012", "https://far/v2"),
   ]
   with_tool(() => {
-    write_file("old", daily("Real", "20000101-20000131"))
-    write_file("new", lines.join(each("\n", "\r\n", "\r")))
-    expect run_command("check -c calendars.csv old new").stdout
-      .ends_with("\n1 series, 3 usable files, 0 problems\n")
+    expect run_on("pick --prefer /data/ --from 2000 --to 2000", paths)
+      == CommandResult { stdout: header + year_row(paths[1], 2000) }
   })
 }
 
-fn mixed_stamps_line(first: Str, other: Str) -> Text {
-  "mixed stamps: NoLeap hist r1 3hr pr gn: {first} and {other} "
-    + "are stamped at different times in their steps"
+test "copies of different ranks aren't a problem, nor is an unused prefix" with scenarios {
+  paths = [
+    monthly("NoLeap", "200001-200012", far),
+    monthly("NoLeap", "200001-200012", near),
+    monthly("NoLeap", "200001-200012", disk),
+    monthly("NoLeap", "200101-200112", far),
+    monthly("NoLeap", "200101-200112", near),
+    monthly("NoLeap", "200201-200212", far),
+  ]
+
+  with_tool(() => {
+    expect run_on("check --prefer /scratch/ --prefer /data/ --prefer https://near/", paths)
+      == CommandResult { stdout: "1 series, 6 usable files, 0 problems\n" }
+  })
 }
+
+test "copies of equal rank still overlap" with scenarios {
+  paths = [
+    monthly("NoLeap", "200001-200012", "/data/b/v1"),
+    monthly("NoLeap", "200001-200012", "/data/a/v1"),
+    monthly("NoLeap", "200001-200012", far),
+    monthly("NoLeap", "200101-200112", near),
+    monthly("NoLeap", "200101-200112", far),
+  ]
+
+  (name, beats) = ("NoLeap hist r1 Amon tas gn", "is used, but isn't known to be newer than")
+  with_tool(() => {
+    expect run_on("check --prefer /data/ --prefer /data/b/ --prefer near", paths) == CommandResult {
+      exit_code: 1,
+      stdout: """
+        overlap: {name}, 2000-01 to 2000-12 (12 steps): {paths[1]} {beats} {paths[0]}
+        overlap: {name}, 2001-01 to 2001-12 (12 steps): {paths[4]} {beats} {paths[3]}
+        1 series, 5 usable files, 2 problems
+
+        """,
+    }
+  })
+}
+
+test "rank settles an overlap only within one known revision" with scenarios {
+  paths = [
+    monthly("NoLeap", "200001-200012", "/data/files/d20190101", "pr"),
+    monthly("NoLeap", "200001-200012", "https://far/files/d20200101", "pr"),
+    monthly("NoLeap", "200001-200012", disk, "psl"),
+    monthly("NoLeap", "200001-200012", far, "psl"),
+    monthly("NoLeap", "200001-200012", disk),
+    monthly("NoLeap", "200001-200012", "https://far/latest"),
+  ]
+
+  with_tool(() => {
+    expect run_on("check --prefer /data/", paths) == CommandResult {
+      exit_code: 1,
+      stdout: """
+        {overlap_line("pr", paths[0], paths[1])}
+        {overlap_line("tas", paths[4], paths[5])}
+        3 series, 6 usable files, 2 problems
+
+        """,
+    }
+  })
+}
+
+test "pick and ensemble warn of an outranked file that has no revision" with scenarios {
+  command = each("pick --from 2000 --to 2000", "ensemble --needs needs.csv")
+  paths = [
+    monthly("NoLeap", "200001-200012", disk),
+    monthly("NoLeap", "200001-200012", "https://far/latest"),
+  ]
+  with_tool(() => {
+    expect run_on("{command} --prefer /data/", paths) == CommandResult {
+      exit_code: 1,
+      stdout: header + year_row(paths[0], 2000),
+      stderr: "{overlap_line("tas", paths[0], paths[1])}\n",
+    }
+  })
+}
+
+test "a preferred file that's left out isn't read, and hides no other" with scenarios {
+  paths = [
+    daily("NoLeap", "20000229-20001231", disk),
+    daily("NoLeap", "20000101-20001231", far),
+    daily("NoLeap", "20010101-20010228", far),
+  ]
+
+  with_tool(() => {
+    expect run_on("pick --prefer /data/ --from 2000-12 --to 2001-03", paths) == CommandResult {
+      exit_code: 1,
+      stdout: header + """
+        NoLeap,hist,r1,day,tas,gn,noleap,read,2000-12-01,2000-12-31,31,334,364,{paths[1]}
+        NoLeap,hist,r1,day,tas,gn,noleap,read,2001-01-01,2001-02-28,59,0,58,{paths[2]}
+        NoLeap,hist,r1,day,tas,gn,noleap,missing,2001-03-01,2001-03-31,31,,,
+
+        """,
+      stderr: """
+        suspect: NoLeap is declared noleap, but its files point to real (1 for, 0 against)
+        left out: {paths[0]}: 2000-02-29 isn't in the noleap calendar
+        missing: steps of 1 of 1 series
+
+        """,
+    }
+  })
+}
+
+// --- Mixed stamps ---
 
 test "pick warns of mixed stamps, if it reads both kinds" with scenarios {
   middle = three_hourly("NoLeap", "200001010130-200012312230", variable: "pr")
@@ -242,75 +660,7 @@ test "the stamps of a file that's wholly replaced don't count" with scenarios {
   })
 }
 
-test "a line with other columns is a bad name, unless it has an earlier reason" with scenarios {
-  name = "tas_day_NoLeap_hist_r1_gn_20000101-20001231.nc"
-  lines: List<Text> = [
-    "# from sha256sum, and a catalogue",
-    "9f86d081  ./d/v2/{name}",
-    "CMIP,A,tas,/d/v1/{name}",
-    "9f86d081  {name}",
-    "my data/v1/orog_fx_NoLeap_hist_r1_gn.nc",
-    "total 48",
-    "v2/{name} v1/{name}",
-    "  my%20data/v1/{name}\t",
-  ]
-
-  with_tool(() => {
-    expect run_on("check", lines) == CommandResult {
-      exit_code: 1,
-      stdout: """
-        bad name: 9f86d081  ./d/v2/{name} has a space, a tab or a comma
-        bad name: 9f86d081  {name} has a space, a tab or a comma
-        bad name: CMIP,A,tas,/d/v1/{name} has a space, a tab or a comma
-        bad name: my data/v1/orog_fx_NoLeap_hist_r1_gn.nc has a space, a tab or a comma
-        bad name: total 48 isn't a CMIP6 file name
-        bad name: v2/{name} v1/{name} has more than one file name
-        1 series, 1 usable file, 6 problems
-
-        """,
-    }
-  })
-}
-
-test "pick doesn't print another column as part of a file" with scenarios {
-  older = daily("NoLeap", "20000101-20001231", "d/v1")
-  newer = daily("NoLeap", "20000101-20001231", "d/v2")
-  row = "NoLeap,hist,r1,day,tas,gn,noleap,read,2000-02-01,2000-02-28,28,31,58,{older}"
-  with_tool(() => {
-    expect run_on("pick --from 2000-02 --to 2000-02", ["1024\t{newer}", older]) == CommandResult {
-      exit_code: 1,
-      stdout: "{header}{row}\n",
-      stderr: "bad name: 1024\u{fffd}{newer} has a space, a tab or a comma\n",
-    }
-  })
-}
-
-test "a Julian leap day isn't a sign against a calendar that has it" with scenarios {
-  paths = [
-    daily("P", "15000101-15000229"),
-    daily("S", "15000101-15000229"),
-    daily("T", "15000101-15001230"),
-    daily("U", "15000101-15000228"),
-  ]
-
-  declared = calendar_columns + "P,proleptic_gregorian\nS,standard\nT,standard\nU,gregorian\n"
-  with_tool(declared, () => {
-    expect run_on("check", paths) == CommandResult {
-      exit_code: 1,
-      stdout: """
-        suspect: P is declared real, but its files point to 360_day (1 for, 0 against)
-        suspect: T is declared real, but its files point to 360_day (1 for, 0 against)
-        suspect: U is declared real, but its files point to noleap (1 for, 0 against)
-        left out: {paths[0]}: 1500-02-29 isn't in the real calendar
-        left out: {paths[1]}: its model's calendar is Julian before 1582-10-15
-        left out: {paths[2]}: its model's calendar is Julian before 1582-10-15
-        left out: {paths[3]}: its model's calendar is Julian before 1582-10-15
-        4 series, 0 usable files, 7 problems
-
-        """,
-    }
-  })
-}
+// --- Ensembles ---
 
 test "ensemble takes each model's first complete member" with scenarios {
   study = need_columns + """
@@ -497,157 +847,6 @@ test "ensemble reports the listing's problems, and then who was passed over" wit
   })
 }
 
-test "bad needs or a bad number of members end ensemble with 2" with scenarios {
-  study = need_columns + "historical,Amon,tas,2000,2000\n"
-  paths: List<Text> = ["a/v1/tas_Amon_A_historical_r1i1p1f1_gn_200001-200012.nc"]
-  with_tool(calendar_columns + "A,noleap", study, () => {
-    members = each("0", "00", "-1", "1.5", "all", "")
-    expect run_on("ensemble --needs needs.csv --members={members}", paths) == CommandResult {
-      exit_code: 2,
-      stderr: "modelcal: --members must be a whole number above 0\n",
-    }
-
-    write_file("needs.csv", study + "ssp585,Amon,tas,2100,2015\n")
-    expect run_on("ensemble --needs needs.csv", paths)
-      == CommandResult { exit_code: 2, stderr: "modelcal: needs.csv: line 3: from is after to\n" }
-    expect run_on("ensemble --needs x", paths)
-      == CommandResult { exit_code: 2, stderr: "modelcal: x: no such file or folder\n" }
-  })
-}
-
-test "a need for a fixed field ends ensemble with 2, though the file is listed" with scenarios {
-  study = need_columns + "historical,Amon,tas,2000,2000\nhistorical,fx,areacella,2000,2000\n"
-  paths: List<Text> = [
-    "/data/v1/tas_Amon_A_historical_r1i1p1f1_gn_200001-200012.nc",
-    "/data/v1/areacella_fx_A_historical_r1i1p1f1_gn.nc",
-  ]
-
-  with_tool(calendar_columns + "A,noleap\nB,360_day", study, () => {
-    expect run_on("ensemble --needs needs.csv", paths) == CommandResult {
-      exit_code: 2,
-      stderr: "modelcal: needs.csv: line 3: the table fx gives no length of step\n",
-    }
-  })
-}
-
-// Returns pick's row for all of a file of NoLeap's that has the months of one year.
-fn year_row(path: Str, year: Int, variable: Str = "tas") -> Text {
-  "NoLeap,hist,r1,Amon,{variable},gn,noleap,read,{year}-01,{year}-12,12,0,11,{path}\n"
-}
-
-const disk = "/data/v1"
-const near = "https://near/v1"
-const far = "https://far/v1"
-
-test "pick takes each step from the best-ranked copy" with scenarios {
-  paths = [
-    monthly("NoLeap", "200001-200012", far),
-    monthly("NoLeap", "200001-200012", near),
-    monthly("NoLeap", "200001-200012", disk),
-    monthly("NoLeap", "200101-200112", far),
-    monthly("NoLeap", "200101-200112", disk),
-    monthly("NoLeap", "200201-200212", far),
-  ]
-
-  rows = year_row(paths[1], 2000) + year_row(paths[4], 2001) + year_row(paths[5], 2002)
-  with_tool(() => {
-    expect run_on("pick --prefer https://near/ --prefer /data/ --from 2000 --to 2002", paths)
-      == CommandResult { stdout: header + rows }
-  })
-}
-
-test "a preferred file splits a row" with scenarios {
-  whole = daily("Day360", "20000101-20011230", far)
-  february = daily("Day360", "20000201-20000230", disk)
-  with_tool(() => {
-    expect run_on("pick --prefer /data/ --from 2000 --to 2000", [whole, february])
-      == CommandResult {
-        stdout: header + """
-          Day360,hist,r1,day,tas,gn,360_day,read,2000-01-01,2000-01-30,30,0,29,{whole}
-          Day360,hist,r1,day,tas,gn,360_day,read,2000-02-01,2000-02-30,30,0,29,{february}
-          Day360,hist,r1,day,tas,gn,360_day,read,2000-03-01,2000-12-30,300,60,359,{whole}
-
-          """,
-      }
-  })
-}
-
-test "a preferred file doesn't beat a newer revision" with scenarios {
-  paths = [
-    monthly("NoLeap", "200001-200012", disk),
-    monthly("NoLeap", "200001-200012", "https://far/v2"),
-  ]
-  with_tool(() => {
-    expect run_on("pick --prefer /data/ --from 2000 --to 2000", paths)
-      == CommandResult { stdout: header + year_row(paths[1], 2000) }
-  })
-}
-
-test "copies of different ranks aren't a problem, nor is an unused prefix" with scenarios {
-  paths = [
-    monthly("NoLeap", "200001-200012", far),
-    monthly("NoLeap", "200001-200012", near),
-    monthly("NoLeap", "200001-200012", disk),
-    monthly("NoLeap", "200101-200112", far),
-    monthly("NoLeap", "200101-200112", near),
-    monthly("NoLeap", "200201-200212", far),
-  ]
-
-  with_tool(() => {
-    expect run_on("check --prefer /scratch/ --prefer /data/ --prefer https://near/", paths)
-      == CommandResult { stdout: "1 series, 6 usable files, 0 problems\n" }
-  })
-}
-
-test "copies of equal rank still overlap" with scenarios {
-  paths = [
-    monthly("NoLeap", "200001-200012", "/data/b/v1"),
-    monthly("NoLeap", "200001-200012", "/data/a/v1"),
-    monthly("NoLeap", "200001-200012", far),
-    monthly("NoLeap", "200101-200112", near),
-    monthly("NoLeap", "200101-200112", far),
-  ]
-
-  (name, beats) = ("NoLeap hist r1 Amon tas gn", "is used, but isn't known to be newer than")
-  with_tool(() => {
-    expect run_on("check --prefer /data/ --prefer /data/b/ --prefer near", paths) == CommandResult {
-      exit_code: 1,
-      stdout: """
-        overlap: {name}, 2000-01 to 2000-12 (12 steps): {paths[1]} {beats} {paths[0]}
-        overlap: {name}, 2001-01 to 2001-12 (12 steps): {paths[4]} {beats} {paths[3]}
-        1 series, 5 usable files, 2 problems
-
-        """,
-    }
-  })
-}
-
-test "a preferred file that's left out isn't read, and hides no other" with scenarios {
-  paths = [
-    daily("NoLeap", "20000229-20001231", disk),
-    daily("NoLeap", "20000101-20001231", far),
-    daily("NoLeap", "20010101-20010228", far),
-  ]
-
-  with_tool(() => {
-    expect run_on("pick --prefer /data/ --from 2000-12 --to 2001-03", paths) == CommandResult {
-      exit_code: 1,
-      stdout: header + """
-        NoLeap,hist,r1,day,tas,gn,noleap,read,2000-12-01,2000-12-31,31,334,364,{paths[1]}
-        NoLeap,hist,r1,day,tas,gn,noleap,read,2001-01-01,2001-02-28,59,0,58,{paths[2]}
-        NoLeap,hist,r1,day,tas,gn,noleap,missing,2001-03-01,2001-03-31,31,,,
-
-        """,
-      stderr: """
-        suspect: NoLeap is declared noleap, but its files point to real (1 for, 0 against)
-        left out: {paths[0]}: 2000-02-29 isn't in the noleap calendar
-        missing: steps of 1 of 1 series
-
-        """,
-    }
-  })
-}
-
 test "rank chooses ensemble's files, but not its members or grids" with scenarios {
   study = need_columns + "hist,Amon,tas,2000,2001\n"
   paths: List<Text> = [
@@ -677,187 +876,6 @@ test "ensemble judges the stamps of the files that are preferred" with scenarios
       exit_code: 1,
       stdout: header,
       stderr: "passed over: NoLeap r1: hist 3hr pr has mixed stamps\nno member meets every need\n",
-    }
-  })
-}
-
-test "an empty prefix ends each command with 2" with scenarios {
-  command = each("check", "pick --from 2000 --to 2000", "ensemble --needs needs.csv")
-  with_tool(() => {
-    expect run_on("{command} --prefer /data/ --prefer=", [monthly("NoLeap", "200001-200012", disk)])
-      == CommandResult { exit_code: 2, stderr: "modelcal: --prefer: can't be empty (see --help)\n" }
-  })
-}
-
-fn overlap_line(variable: Str, winner: Str, loser: Str) -> Text {
-  "overlap: NoLeap hist r1 Amon {variable} gn, 2000-01 to 2000-12 (12 steps): "
-    + "{winner} is used, but isn't known to be newer than {loser}"
-}
-
-test "rank settles an overlap only within one known revision" with scenarios {
-  paths = [
-    monthly("NoLeap", "200001-200012", "/data/files/d20190101", "pr"),
-    monthly("NoLeap", "200001-200012", "https://far/files/d20200101", "pr"),
-    monthly("NoLeap", "200001-200012", disk, "psl"),
-    monthly("NoLeap", "200001-200012", far, "psl"),
-    monthly("NoLeap", "200001-200012", disk),
-    monthly("NoLeap", "200001-200012", "https://far/latest"),
-  ]
-
-  with_tool(() => {
-    expect run_on("check --prefer /data/", paths) == CommandResult {
-      exit_code: 1,
-      stdout: """
-        {overlap_line("pr", paths[0], paths[1])}
-        {overlap_line("tas", paths[4], paths[5])}
-        3 series, 6 usable files, 2 problems
-
-        """,
-    }
-  })
-}
-
-test "pick and ensemble warn of an outranked file that has no revision" with scenarios {
-  command = each("pick --from 2000 --to 2000", "ensemble --needs needs.csv")
-  paths = [
-    monthly("NoLeap", "200001-200012", disk),
-    monthly("NoLeap", "200001-200012", "https://far/latest"),
-  ]
-  with_tool(() => {
-    expect run_on("{command} --prefer /data/", paths) == CommandResult {
-      exit_code: 1,
-      stdout: header + year_row(paths[0], 2000),
-      stderr: "{overlap_line("tas", paths[0], paths[1])}\n",
-    }
-  })
-}
-
-test "revisions are numbers of any size" with scenarios {
-  (nines, one_more) = ("v{"9".repeat(23)}", "v1{"0".repeat(23)}")
-  paths = [
-    monthly("NoLeap", "200001-200012", "/data/{nines}", "pr"),
-    monthly("NoLeap", "200001-200012", one_more, "pr"),
-    monthly("NoLeap", "200001-200012", disk, "psl"),
-    monthly("NoLeap", "200001-200012", "v{"0".repeat(23)}1", "psl"),
-    monthly("NoLeap", "200001-200012", disk),
-    monthly("NoLeap", "200001-200012", nines),
-  ]
-
-  rows = year_row(paths[1], 2000, "pr") + year_row(paths[2], 2000, "psl") + year_row(paths[5], 2000)
-  with_tool(() => {
-    expect run_on("pick --prefer /data/ --from 2000 --to 2000", paths)
-      == CommandResult { stdout: header + rows }
-  })
-}
-
-test "a copy doesn't hide a suspect model" with scenarios {
-  paths = [
-    daily("Standard", "19000101-19491230", disk, "tas"),
-    daily("Standard", "19000101-19491230", disk, "pr"),
-    daily("Standard", "19000101-19491231", disk, "psl"),
-    daily("Standard", "19000101-19491231", far, "psl"),
-  ]
-
-  with_tool(() => {
-    expect run_on("check --prefer /data/", paths) == CommandResult {
-      exit_code: 1,
-      stdout: """
-        suspect: Standard is declared real, but its files point to 360_day (2 for, 1 against)
-        3 series, 4 usable files, 1 problem
-
-        """,
-    }
-  })
-}
-
-test "copies and older revisions don't make a model suspect" with scenarios {
-  march = ["/data/v3", "https://near/v3", "https://far/v2", far].map(
-    folder => daily("NoLeap", "20000301-20000330", folder)
-  )
-  earlier =
-    ["20000101-20000131", "20000201-20000228"].map(dates => daily("NoLeap", dates, "/data/v3"))
-  row = "NoLeap,hist,r1,day,tas,gn,noleap,read,2000-03-01,2000-03-30,30,0,29,{march[0]}"
-  with_tool(() => {
-    expect run_on("pick --prefer /data/ --from 2000-03-01 --to 2000-03-30", earlier + march)
-      == CommandResult { stdout: "{header}{row}\n" }
-  })
-}
-
-const mark = "\u{feff}"
-
-// `cat` leaves each listing's byte-order mark at the start of a line.
-test "joined listings lose no file to a byte-order mark" with scenarios {
-  newer = monthly("NoLeap", "200001-200012", "v2")
-  repeated = monthly("NoLeap", "200001-200012", disk, "pr")
-  bare = "psl_Amon_NoLeap_hist_r1_gn_200001-200012.nc"
-  lines: List<Text> = [
-    monthly("NoLeap", "200001-200012", far),
-    mark + newer,
-    "{mark}# our disk",
-    mark,
-    mark + mark + repeated,
-    repeated,
-    mark + bare,
-  ]
-
-  rows = year_row(repeated, 2000, "pr") + year_row(bare, 2000, "psl") + year_row(newer, 2000)
-  with_tool(() => {
-    expect run_on("pick --prefer https://far/ --from 2000 --to 2000", lines)
-      == CommandResult { stdout: header + rows }
-  })
-}
-
-test "a second use of an option is refused, however it's spelled or placed" with scenarios {
-  (option, command) = each(
-    ("--needs", "ensemble --calendars calendars.csv --needs pr.csv --needs tas.csv -"),
-    ("--needs", "ensemble --needs=tas.csv -c calendars.csv - --needs tas.csv"),
-    ("--members", "ensemble -c calendars.csv --members 1 --needs tas.csv --members=1 -"),
-    ("--from", "pick -c calendars.csv --from 1999 --to 2000 --from 2000 -"),
-    ("--to", "pick -c calendars.csv --from 2000 --to 2000 - --to=2000"),
-    ("--calendars", "check --calendars calendars.csv --calendars=calendars.csv -"),
-    ("--calendars", "check -c calendars.csv --calendars calendars.csv -"),
-    ("--calendars", "check --calendars calendars.csv - -ccalendars.csv"),
-    ("--calendars", "-c calendars.csv -c calendars.csv check -"),
-    ("--calendars", "-c calendars.csv check --calendars calendars.csv -"),
-    ("--calendars", "--calendars calendars.csv pick --from 2000 --to 2000 -c calendars.csv -"),
-  )
-
-  with_tool(() => {
-    for variable in ["pr", "tas"] {
-      write_file("{variable}.csv", need_columns + "hist,Amon,{variable},2000,2000\n")
-    }
-
-    expect run_command(command, input: monthly("NoLeap", "200001-200012", disk))
-      == CommandResult { exit_code: 2, stderr: "modelcal: {option} was given twice (see --help)\n" }
-  })
-}
-
-test "--help says that only --prefer can be repeated" with scenarios {
-  with_tool(() => {
-    help = run_command("{each("check", "pick", "ensemble")} --help").stdout
-    repeatable = help.lines().filter(line => line.contains("repeated"))
-    expect repeatable.size == 1 and repeatable[0].starts_with("  --prefer ")
-  })
-}
-
-test "a line with a semicolon or a bar is a bad name" with scenarios {
-  path = monthly("NoLeap", "200001-200012", disk)
-  lines: List<Text> = [
-    "12345;{path}",
-    "12345|{path}",
-    "9,1;{path}",
-    monthly("NoLeap", "200001-200012", disk, "pr"),
-  ]
-  with_tool(() => {
-    expect run_on("check", lines) == CommandResult {
-      exit_code: 1,
-      stdout: """
-        bad name: 12345;{path} has a semicolon or a bar
-        bad name: 12345|{path} has a semicolon or a bar
-        bad name: 9,1;{path} has a space, a tab or a comma
-        1 series, 1 usable file, 3 problems
-
-        """,
     }
   })
 }
