@@ -136,6 +136,34 @@ test "--help says that only --prefer can be repeated" with scenarios {
   })
 }
 
+test "two calendars for one model are refused before a bad period is" with scenarios {
+  with_tool(calendar_columns + "A,noleap\nA,365_day\nA,360_day\n", () => {
+    expect run_on("pick --from 2001 --to 2000", [monthly("A", "200001-200012")]) == CommandResult {
+      exit_code: 2,
+      stderr: "modelcal: calendars.csv: line 4: A already has a different calendar\n",
+    }
+  })
+}
+
+test "of several bad inputs, the calendars come first and the listings last" with scenarios {
+  (command, message) = each(
+    ("check -c c a", "c: no such file or folder"),
+    ("check -c calendars.csv a b", "a: no such file or folder"),
+    ("pick -c c --from 2001 --to 2000 a", "c: no such file or folder"),
+    ("pick -c calendars.csv --from 2001 --to 2000 a", "--from is after --to"),
+    ("ensemble -c c --needs n --members 0 a", "c: no such file or folder"),
+    (
+      "ensemble -c calendars.csv --needs n --members 0 a",
+      "--members must be a whole number above 0",
+    ),
+    ("ensemble -c calendars.csv --needs n a", "n: no such file or folder"),
+  )
+
+  with_tool(() => {
+    expect run_command(command) == CommandResult { exit_code: 2, stderr: "modelcal: {message}\n" }
+  })
+}
+
 // --- Reading listings ---
 
 test "several listings are read as one" with scenarios {
@@ -184,7 +212,42 @@ test "joined listings lose no file to a byte-order mark" with scenarios {
   })
 }
 
-// --- Bad names ---
+test "one listing's files replace another's, and their paths are printed as listed" with scenarios {
+  older = monthly("NoLeap", "200001-200112")
+  inside = monthly("NoLeap", "200006-200008", "v2/")
+  later = monthly("NoLeap", "200112-200212", "v2/.")
+  name = "NoLeap hist r1 Amon tas gn"
+  with_tool(() => {
+    write_file("a", "{older}\r\n")
+    write_file("b", "# mended\r{inside}\r{later}\r")
+    expect run_command("check -c calendars.csv a b a") == CommandResult {
+      stdout: """
+        replaced: {name}, 2000-06 to 2000-08 (3 steps): {inside} replaces {older}
+        replaced: {name}, 2001-12 to 2001-12 (1 step): {later} replaces {older}
+        1 series, 3 usable files, 0 problems
+
+        """,
+    }
+  })
+}
+
+test "a listing of only fixed fields and climatologies is empty" with scenarios {
+  lines: List<Text> = [
+    "# no time steps",
+    "",
+    "v1/orog_fx_NoLeap_hist_r1_gn.nc",
+    monthly("NoLeap", "185001-201412-clim", variable: "co2"),
+  ]
+
+  with_tool(() => {
+    expect run_on("check", lines) == CommandResult {
+      exit_code: 1,
+      stdout: "empty: no file with time steps is listed\n0 series, 0 usable files, 1 problem\n",
+    }
+  })
+}
+
+// --- Bad names and other files that aren't used ---
 
 test "a line that isn't UTF-8 is one problem, however often it's listed" with scenarios {
   with_tool(() => {
@@ -275,6 +338,57 @@ test "pick doesn't print another column as part of a file" with scenarios {
   })
 }
 
+test "bad names are sorted together, each with its reason" with scenarios {
+  lines: List<Text> = [
+    daily("NoLeap", "200001-200012"),
+    monthly("NoLeap", "200001-200013"),
+    "v1/tas_Amon_NoLeap_hist_r1_gn.nc",
+    "v1/orog_fx_NoLeap_hist_r1_gn_185001-185001.nc",
+    monthly("NoLeap", "200001-200012", disk) + ";12345",
+    monthly("NoLeap", "200001-200012"),
+  ]
+
+  with_tool(() => {
+    expect run_on("check", lines) == CommandResult {
+      exit_code: 1,
+      stdout: """
+        bad name: {lines[4]} isn't a CMIP6 file name
+        bad name: {lines[3]} has a table whose time step isn't known
+        bad name: {lines[2]} has no dates
+        bad name: {lines[1]} has a month, a day or a time that's out of range
+        bad name: {lines[0]} has dates that aren't written as its table's are
+        1 series, 1 usable file, 5 problems
+
+        """,
+    }
+  })
+}
+
+test "check reports an undeclared model, and then the files that are left out" with scenarios {
+  backward = monthly("NoLeap", "200112-200101")
+  uneven = three_hourly("NoLeap", "200001010000-200012312230", variable: "pr")
+  paths = [
+    backward,
+    monthly("Other", "200001-200012"),
+    monthly("Other", "200101-200112"),
+    uneven,
+    monthly("NoLeap", "200001-200012"),
+  ]
+
+  with_tool(() => {
+    expect run_on("check", paths) == CommandResult {
+      exit_code: 1,
+      stdout: """
+        undeclared: Other has no declared calendar, so its 2 files are left out
+        left out: {uneven}: its times aren't a whole number of steps apart
+        left out: {backward}: it ends before it starts
+        2 series, 1 usable file, 3 problems
+
+        """,
+    }
+  })
+}
+
 // --- Suspect calendars ---
 
 test "pick warns of a doubtful calendar, and of a tie that's inside the period" with scenarios {
@@ -349,6 +463,23 @@ test "a Julian leap day isn't a sign against a calendar that has it" with scenar
   })
 }
 
+test "whole years that a 360-day model can't have point to both other calendars" with scenarios {
+  paths = [daily("Day360", "20000101-20001231"), daily("Day360", "19990101-19991231")]
+  rivals = "real (2 for, 0 against) or noleap (2 for, 0 against)"
+  with_tool(() => {
+    expect run_on("check", paths) == CommandResult {
+      exit_code: 1,
+      stdout: """
+        suspect: Day360 is declared 360_day, but its files point to {rivals}
+        left out: {paths[1]}: 1999-12-31 isn't in the 360_day calendar
+        left out: {paths[0]}: 2000-12-31 isn't in the 360_day calendar
+        1 series, 0 usable files, 3 problems
+
+        """,
+    }
+  })
+}
+
 // --- Gaps and periods ---
 
 test "check exits with 1 only for a problem" with scenarios {
@@ -400,6 +531,25 @@ test "a period may have no days in a model's calendar" with scenarios {
   })
 }
 
+test "pick counts a period with a leap day in each series' own steps" with scenarios {
+  paths: List<Text> = [
+    "v1/o2_Oyr_Real_hist_r1_gn_1850-2014.nc",
+    "v1/pr_E1hr_Real_hist_r1_gn_200002010030-200003312330.nc",
+    "v1/ta_6hrLev_Real_hist_r1_gn_200001010600-200101010000.nc",
+  ]
+
+  with_tool(() => {
+    expect run_on("pick --from 2000-02-28 --to 2000-03-01", paths) == CommandResult {
+      stdout: header + """
+        Real,hist,r1,6hrLev,ta,gn,real,read,2000-02-28T00:00,2000-03-01T18:00,12,231,242,{paths[2]}
+        Real,hist,r1,E1hr,pr,gn,real,read,2000-02-28T00:30,2000-03-01T23:30,72,648,719,{paths[1]}
+        Real,hist,r1,Oyr,o2,gn,real,read,2000,2000,1,150,150,{paths[0]}
+
+        """,
+    }
+  })
+}
+
 // --- Revisions ---
 
 test "pick reads around a newer revision, and counts by each model's calendar" with scenarios {
@@ -447,6 +597,30 @@ test "revisions are numbers of any size" with scenarios {
   with_tool(() => {
     expect run_on("pick --prefer /data/ --from 2000 --to 2000", paths)
       == CommandResult { stdout: header + rows }
+  })
+}
+
+test "within one revision, the file that starts first wins, and then the longer" with scenarios {
+  late = monthly("NoLeap", "200006-200012")
+  short = monthly("NoLeap", "200003-200005")
+  long = monthly("NoLeap", "200003-200008")
+  (name, beats) = ("NoLeap hist r1 Amon tas gn", "is used, but isn't known to be newer than")
+  with_tool(() => {
+    expect run_on("pick --from 2000 --to 2000", [late, short, long]) == CommandResult {
+      exit_code: 1,
+      stdout: header + """
+        NoLeap,hist,r1,Amon,tas,gn,noleap,missing,2000-01,2000-02,2,,,
+        NoLeap,hist,r1,Amon,tas,gn,noleap,read,2000-03,2000-08,6,0,5,{long}
+        NoLeap,hist,r1,Amon,tas,gn,noleap,read,2000-09,2000-12,4,3,6,{late}
+
+        """,
+      stderr: """
+        overlap: {name}, 2000-03 to 2000-05 (3 steps): {long} {beats} {short}
+        overlap: {name}, 2000-06 to 2000-08 (3 steps): {long} {beats} {late}
+        missing: steps of 1 of 1 series
+
+        """,
+    }
   })
 }
 
