@@ -4,20 +4,14 @@
 //
 // Reads the declarations and the listings, and prints what the other modules make of them.
 import cli
-import csv
 import io
 import system
 import ./archive { Archive, Listing }
 import ./calendars { Calendars }
-import ./completeness
-import ./declarations { Declarations }
-import ./ensembles { Choice, Ensemble }
-import ./findings { Finding }
-import ./names
-import ./needs { Need }
-import ./periods { Period }
-import ./picks { Pick }
-import ./series { Series }
+import ./declarations
+import ./needs
+import ./periods
+import ./reports
 import ./sheets
 
 // Checks the dates in climate model file names, each by its own model's calendar.
@@ -79,189 +73,11 @@ fn read_listings(files: [cli.FileOrDash]) -> Listing {
   listing
 }
 
-// Returns whether all is well.
-fn print_check(archive: Archive, calendars: Calendars) -> Bool {
-  claim if succeeds and result {
-    archive.uses_every_file() and every one in archive.all_series, step: Int { not one.lacks(step) }
-  }
-
-  // All isn't well if the files that win a series' steps are stamped in different ways.
-  claim every one in archive.all_series {
-    if succeeds and result and one.extent() is some(extent) {
-      one.is_stamped_alike(one.cover(extent))
-    }
-  }
-
-  found = findings.check(archive, calendars)
-  problems = found.count(finding => finding.topic.is_problem)
-  proof findings.all_is_well(found, archive)
-  series_count = archive.all_series.size.with_noun("series", "series")
-  files = archive.all_series.sum(one => one.files.size).with_noun("usable file", "usable files")
-  io.with_stdout(add => {
-    for finding in found { add("{finding.line()}\n") }
-    add("{series_count}, {files}, {problems.with_noun("problem", "problems")}\n")
-  })
-
-  problems == 0
-}
-
-fn start_rows() -> csv.Writer {
-  var writer = csv.Writer.for_programs(',', line_ending: :lf)
-  writer.write_header<picks.Row>()
-  writer
-}
-
-fn write_rows(edit writer: csv.Writer, pick: Pick) {
-  claim every row in pick.rows { csv.Writer.write_record<picks.Row>(_, row) returned _ }
-
-  for row in pick.rows {
-    writer.write_record(row) catch _ { panic("a Row is flat") }
-  }
-}
-
-// Passes the CSV to `add`, and returns how many series have steps missing.
-fn write_picks(
-  all_series: [Series],
-  period: Period,
-  edit warnings: List<Finding>,
-  add: fn([u8]) fails io.Error,
-) -> Size {
-  // Each series' pick is written, and no row that isn't from one.
-  claim if succeeds {
-    every one in all_series {
-      any write_rows(_, pick) returned _ { pick.answers(one, period) }
-    }
-  }
-
-  claim before csv.Writer.write_record<picks.Row>(_, row) {
-    any one in all_series, pick: Pick { pick.answers(one, period) and pick.rows.has(row) }
-  } except [add]
-
-  // No row's file has another of the listing's columns in it.
-  claim before csv.Writer.write_record<picks.Row>(_, row) {
-    if row.file is some(path) { names.is_one_column(path) }
-  } except [add]
-
-  claim if succeeds and result == 0 {
-    every one in all_series { picks.is_covered(one, period) }
-  }
-
-  claim if succeeds and not warnings.any(warning => warning.topic.is_problem) {
-    every one in all_series {
-      any write_rows(_, pick) returned _ {
-        pick.answers(one, period) and pick.is_stamped_alike(one)
-      }
-    }
-  }
-
-  claim (old warnings).is_prefix_of(warnings)
-
-  var writer = start_rows(), incomplete = 0
-  add(writer.take_text())
-  for one in all_series {
-    pick = Pick(one, period)
-    write_rows(edit writer, pick)
-    add(writer.take_text())
-    warnings += pick.warnings
-    if not pick.is_complete() { incomplete += 1 }
-  }
-
-  incomplete
-}
-
-// Returns whether every series is covered, with nothing in doubt.
-fn print_pick(archive: Archive, calendars: Calendars, period: Period) -> Bool {
-  claim if succeeds and result {
-    archive.uses_every_file() and every one in archive.all_series { picks.is_covered(one, period) }
-  }
-
-  // All isn't well if a series' rows are from files that are stamped in different ways.
-  claim if succeeds and result {
-    every one in archive.all_series {
-      any write_rows(_, pick) returned _ {
-        pick.answers(one, period) and pick.is_stamped_alike(one)
-      }
-    }
-  }
-
-  var warnings = findings.doubts(archive, calendars), incomplete = 0
-  proof findings.all_is_well(warnings, archive)
-  io.with_stdout(add => {
-    incomplete = write_picks(archive.all_series, period, edit warnings, add)
-  })
-
-  for warning in warnings { io.print_error(warning.line()) }
-  if incomplete > 0 {
-    total = archive.all_series.size.with_commas()
-    io.print_error("missing: steps of {incomplete.with_commas()} of {total} series")
-  }
-
-  incomplete == 0 and not warnings.any(warning => warning.topic.is_problem)
-}
-
-// Passes the CSV to `add`.
-fn write_ensemble(
-  ensemble: Ensemble,
-  wanted: [Need],
-  edit warnings: List<Finding>,
-  add: fn([u8]) fails io.Error,
-) {
-  proved require every choice in ensemble.chosen { completeness.meet_all(choice.series, wanted) }
-
-  // Every step of every need is written for each member that's chosen.
-  claim if succeeds {
-    every choice in ensemble.chosen, at in 0..wanted.size {
-      any write_rows(_, pick) returned _ { pick.is_all_of(choice.series[at], wanted[at].period) }
-    }
-  }
-
-  // No other row is written.
-  claim before csv.Writer.write_record<picks.Row>(_, row) {
-    any choice in ensemble.chosen, at in 0..wanted.size, pick: Pick {
-      pick.is_all_of(choice.series[at], wanted[at].period) and pick.rows.has(row)
-    }
-  } except [add]
-
-  claim before csv.Writer.write_record<picks.Row>(_, row) {
-    if row.file is some(path) { names.is_one_column(path) }
-  } except [add]
-
-  claim (old warnings).is_prefix_of(warnings)
-
-  var writer = start_rows()
-  add(writer.take_text())
-  for choice in ensemble.chosen {
-    for at, need in wanted {
-      pick = Pick(choice.series[at], need.period)
-      write_rows(edit writer, pick)
-      add(writer.take_text())
-      warnings += pick.warnings
-    }
-  }
-}
-
-// Returns whether a member was chosen, with nothing in doubt.
-fn print_ensemble(archive: Archive, calendars: Calendars, wanted: [Need], limit: Size?) -> Bool {
-  claim if succeeds and result {
-    archive.uses_every_file()
-      and any choice: Choice { choice.is_complete(archive.all_series, wanted) }
-  }
-
-  ensemble = Ensemble(archive.all_series, wanted, limit)
-  var warnings = findings.doubts(archive, calendars)
-  proof findings.all_is_well(warnings, archive)
-  io.with_stdout(add => write_ensemble(ensemble, wanted, edit warnings, add))
-
-  for warning in warnings { io.print_error(warning.line()) }
-  for passed in ensemble.passed_over { io.print_error(passed.finding().line()) }
-  if ensemble.chosen.is_empty() { io.print_error("no member meets every need") }
-
-  not ensemble.chosen.is_empty() and not warnings.any(warning => warning.topic.is_problem)
-}
-
 fn run(options: Options) -> Bool {
   claim if succeeds and result {
-    print_check returned true or print_pick returned true or print_ensemble returned true
+    reports.print_check returned true
+      or reports.print_pick returned true
+      or reports.print_ensemble returned true
   }
 
   declared = read_sheet(options.calendars, declarations.parse)
@@ -269,7 +85,7 @@ fn run(options: Options) -> Bool {
   match options.command {
     :check(listings) => {
       archive = Archive(read_listings(listings), declared, calendars, options.prefixes)
-      print_check(archive, calendars)
+      reports.print_check(archive, calendars)
     }
     :pick(listings, wanted) => {
       period = periods.parse(wanted.from, wanted.to, calendars) catch e {
@@ -277,13 +93,13 @@ fn run(options: Options) -> Bool {
       }
 
       archive = Archive(read_listings(listings), declared, calendars, options.prefixes)
-      print_pick(archive, calendars, period)
+      reports.print_pick(archive, calendars, period)
     }
     :ensemble(listings, study) => {
       limit = study.members.map(text => read_member_limit(text))
       wanted = read_sheet(study.needs, text => needs.parse(text, calendars))
       archive = Archive(read_listings(listings), declared, calendars, options.prefixes)
-      print_ensemble(archive, calendars, wanted, limit)
+      reports.print_ensemble(archive, calendars, wanted, limit)
     }
   } catch io.Error(e) {
     fail Failure.lost_output("the output is incomplete: {e.text()}")
