@@ -38,20 +38,6 @@ pub fn print_check(archive: Archive, calendars: Calendars) -> Bool {
   problems == 0
 }
 
-fn start_rows() -> csv.Writer {
-  var writer = csv.Writer.for_programs(',', line_ending: :lf)
-  writer.write_header<picks.Row>()
-  writer
-}
-
-fn write_rows(edit writer: csv.Writer, pick: Pick) {
-  claim every row in pick.rows { csv.Writer.write_record<picks.Row>(_, row) returned _ }
-
-  for row in pick.rows {
-    writer.write_record(row) catch _ { panic("a Row is flat") }
-  }
-}
-
 // Passes the CSV to `add`, and returns how many series have steps missing.
 fn write_picks(
   all_series: [Series],
@@ -89,13 +75,10 @@ fn write_picks(
 
   claim (old warnings).is_prefix_of(warnings)
 
-  var writer = start_rows(), incomplete = 0
-  add(writer.take_text())
+  var writer = start_rows(add), incomplete = 0
   for one in all_series {
     pick = Pick(one, period)
-    write_rows(edit writer, pick)
-    add(writer.take_text())
-    warnings += pick.warnings
+    write_rows(edit writer, pick, edit warnings, add)
     if not pick.is_complete() { incomplete += 1 }
   }
 
@@ -123,35 +106,35 @@ pub fn print_pick(archive: Archive, calendars: Calendars, period: Period) -> Boo
     incomplete = write_picks(archive.all_series, period, edit warnings, add)
   })
 
-  for warning in warnings { io.print_error(warning.line()) }
+  has_problem = print_warnings(warnings)
   if incomplete > 0 {
     total = archive.all_series.size.with_commas()
     io.print_error("missing: steps of {incomplete.with_commas()} of {total} series")
   }
 
-  incomplete == 0 and not warnings.any(warning => warning.topic.is_problem)
+  incomplete == 0 and not has_problem
 }
 
 // Passes the CSV to `add`.
 fn write_ensemble(
   ensemble: Ensemble,
-  wanted: [Need],
+  needs: [Need],
   edit warnings: List<Finding>,
   add: fn([u8]) fails io.Error,
 ) {
-  proved require every choice in ensemble.chosen { completeness.meet_all(choice.series, wanted) }
+  proved require every choice in ensemble.chosen { completeness.meet_all(choice.series, needs) }
 
   // Every step of every need is written for each member that's chosen.
   claim if succeeds {
-    every choice in ensemble.chosen, at in 0..wanted.size {
-      any write_rows(_, pick) returned _ { pick.is_all_of(choice.series[at], wanted[at].period) }
+    every choice in ensemble.chosen, at in 0..needs.size {
+      any write_rows(_, pick) returned _ { pick.is_all_of(choice.series[at], needs[at].period) }
     }
   }
 
   // No other row is written.
   claim before csv.Writer.write_record<picks.Row>(_, row) {
-    any choice in ensemble.chosen, at in 0..wanted.size, pick: Pick {
-      pick.is_all_of(choice.series[at], wanted[at].period) and pick.rows.has(row)
+    any choice in ensemble.chosen, at in 0..needs.size, pick: Pick {
+      pick.is_all_of(choice.series[at], needs[at].period) and pick.rows.has(row)
     }
   } except [add]
 
@@ -161,38 +144,62 @@ fn write_ensemble(
 
   claim (old warnings).is_prefix_of(warnings)
 
-  var writer = start_rows()
-  add(writer.take_text())
+  var writer = start_rows(add)
   for choice in ensemble.chosen {
-    for at, need in wanted {
-      pick = Pick(choice.series[at], need.period)
-      write_rows(edit writer, pick)
-      add(writer.take_text())
-      warnings += pick.warnings
+    for at, need in needs {
+      write_rows(edit writer, Pick(choice.series[at], need.period), edit warnings, add)
     }
   }
 }
 
 // Returns whether a member was chosen, with nothing in doubt.
-pub fn print_ensemble(
-  archive: Archive,
-  calendars: Calendars,
-  wanted: [Need],
-  limit: Size?,
-) -> Bool {
+pub fn print_ensemble(archive: Archive, calendars: Calendars, needs: [Need], limit: Size?) -> Bool {
   claim if succeeds and result {
     archive.uses_every_file()
-      and any choice: Choice { choice.is_complete(archive.all_series, wanted) }
+      and any choice: Choice { choice.is_complete(archive.all_series, needs) }
   }
 
-  ensemble = Ensemble(archive.all_series, wanted, limit)
+  ensemble = Ensemble(archive.all_series, needs, limit)
   var warnings = findings.doubts(archive, calendars)
   proof findings.all_is_well(warnings, archive)
-  io.with_stdout(add => write_ensemble(ensemble, wanted, edit warnings, add))
+  io.with_stdout(add => write_ensemble(ensemble, needs, edit warnings, add))
 
-  for warning in warnings { io.print_error(warning.line()) }
+  has_problem = print_warnings(warnings)
   for passed in ensemble.passed_over { io.print_error(passed.finding().line()) }
   if ensemble.chosen.is_empty() { io.print_error("no member meets every need") }
 
-  not ensemble.chosen.is_empty() and not warnings.any(warning => warning.topic.is_problem)
+  not ensemble.chosen.is_empty() and not has_problem
+}
+
+// Passes the CSV's header to `add`, and returns the writer for its rows.
+fn start_rows(add: fn([u8]) fails io.Error) -> csv.Writer {
+  var writer = csv.Writer.for_programs(',', line_ending: :lf)
+  writer.write_header<picks.Row>()
+  add(writer.take_text())
+  writer
+}
+
+// Passes the pick's rows to `add`, and keeps its warnings to be printed after all the rows.
+fn write_rows(
+  edit writer: csv.Writer,
+  pick: Pick,
+  edit warnings: List<Finding>,
+  add: fn([u8]) fails io.Error,
+) {
+  claim every row in pick.rows { csv.Writer.write_record<picks.Row>(_, row) returned _ }
+
+  for row in pick.rows {
+    writer.write_record(row) catch _ { panic("a Row is flat") }
+  }
+
+  add(writer.take_text())
+  warnings += pick.warnings
+}
+
+// Returns whether any of them is a problem.
+fn print_warnings(warnings: [Finding]) -> Bool {
+  claim result == any warning in warnings { warning.topic.is_problem }
+
+  for warning in warnings { io.print_error(warning.line()) }
+  warnings.any(warning => warning.topic.is_problem)
 }
