@@ -1,5 +1,5 @@
 // Finds a series for each need among those of one member, or says why that can't be done.
-import ./findings
+import ./conflicts
 import ./needs { Need }
 import ./periods { Period }
 import ./picks
@@ -21,7 +21,7 @@ fn fit(one: Series, period: Period) -> Fit {
     return :missing_steps(missing.sum(piece => piece.span.count()))
   }
 
-  if findings.mixed_stamps(one, pieces) is none { :whole } else { :mixed_stamps }
+  if conflicts.mixed_stamps(one, pieces) is none { :whole } else { :mixed_stamps }
 }
 
 // The first need that can't be met together with those above it.

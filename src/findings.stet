@@ -1,7 +1,8 @@
-// Finds and words what's wrong with an archive.
+// Gathers what the other modules find wrong with an archive, and puts it into words.
 import printf
 import ./archive { Archive }
 import ./calendars { Calendars, Kind }
+import ./conflicts { MixedStamps }
 import ./coverage { Overlap, Piece }
 import ./declarations { gregorian_start }
 import ./names { ListedFile, SeriesId, no_revision }
@@ -72,24 +73,11 @@ spec fn is_place(text: Str, one: Series, span: Span, offset: Int) -> Bool {
 // the winner.
 pub spec fn has_all_overlaps(found: [Finding], one: Series, pieces: [Piece]) -> Bool {
   every winner: ListedFile, loser: ListedFile {
-    if loses_a_step(loser, winner, one, pieces) and not is_known_no_newer(loser, winner) {
+    if conflicts.loses_a_step(loser, winner, one, pieces) and not is_known_no_newer(loser, winner) {
       any finding in found {
         finding.topic == :overlap and names_both(finding.detail, winner, loser)
       }
     }
-  }
-}
-
-spec fn loses_a_step(loser: ListedFile, winner: ListedFile, one: Series, pieces: [Piece]) -> Bool {
-  opaque
-
-  any piece in pieces, index, file in one.files {
-    file.listed == loser
-      and coverage.meet(file.span, piece.span)
-      and piece.source is some(source)
-      and source != index
-      and source < one.files.size
-      and one.files[source].listed == winner
   }
 }
 
@@ -142,7 +130,7 @@ pub fn check(archive: Archive, calendars: Calendars) -> List<Finding> {
     extent = one.extent() else continue
     pieces = one.cover(extent)
     found += gaps(one, pieces) + overlaps(one, pieces)
-    if mixed_stamps(one, pieces) is some(finding) { found.push(finding) }
+    if conflicts.mixed_stamps(one, pieces) is some(mixed) { found.push(mixed_stamps(one, mixed)) }
   }
 
   found
@@ -229,56 +217,52 @@ proof fn missing_pieces_are_gaps(one: Series, pieces: [Piece]) {
   }
 }
 
-pub fn overlaps(one: Series, pieces: [Piece]) -> List<Finding> {
+fn overlaps(one: Series, pieces: [Piece]) -> List<Finding> {
   proved require coverage.are_in_order(pieces)
   claim every finding in result { finding.topic is :overlap | :replaced }
   claim has_all_overlaps(result, one, pieces)
 
-  losses = coverage.overlaps(one.offers(), pieces)
-  prove every winner: ListedFile, loser: ListedFile {
-    if loses_a_step(loser, winner, one, pieces) {
-      any loss in losses {
-        one.files.get(loss.winner)?.listed == winner and one.files.get(loss.loser)?.listed == loser
-      }
+  conflicts.overlaps(one, pieces).filter_map(overlap => {
+    match conflicts.outcome_of(one, overlap) {
+      :replaced => describe_replaced(one, overlap)
+      :unsettled => describe_unsettled(one, overlap)
+      :outranked => none
     }
-  }
-
-  losses.filter_map(overlap => describe_overlap(one, overlap))
+  })
 }
 
-// Returns none if both are of one known revision, and the winner is better ranked.
-fn describe_overlap(one: Series, overlap: Overlap) -> Finding? {
+// Returns only the overlaps that are problems.
+pub fn unsettled_overlaps(one: Series, pieces: [Piece]) -> List<Finding> {
+  proved require coverage.are_in_order(pieces)
+  claim has_all_overlaps(result, one, pieces)
+
+  conflicts.overlaps(one, pieces).filter_map(overlap => {
+    match conflicts.outcome_of(one, overlap) {
+      :unsettled => describe_unsettled(one, overlap)
+      :replaced | :outranked => none
+    }
+  })
+}
+
+fn describe_replaced(one: Series, overlap: Overlap) -> Finding {
   winner = one.files[overlap.winner].listed
   loser = one.files[overlap.loser].listed
-
-  // A file with no revision loses, but nothing says that it's the older one.
-  has_revision = loser.revision != no_revision
-  is_replaced = has_revision and loser.revision < winner.revision
-  is_outranked = one.files[overlap.winner].rank < one.files[overlap.loser].rank
-  if is_outranked and has_revision and loser.revision == winner.revision { return none }
-
   where_it_is = place(one, overlap.span, one.axis().offset_of(winner.first))
-  if is_replaced {
-    Finding { topic: :replaced, detail: "{where_it_is}: {winner.path} replaces {loser.path}" }
-  } else {
-    detail = "{where_it_is}: {winner.path} is used, but isn't known to be newer than {loser.path}"
-    Finding { topic: :overlap, detail }
-  }
+  Finding { topic: :replaced, detail: "{where_it_is}: {winner.path} replaces {loser.path}" }
 }
 
-// A stamp of 00:00 may be for the hours before it or after it, and a name doesn't say which. So
-// files that are stamped differently can't be trusted to fit together.
-pub fn mixed_stamps(one: Series, pieces: [Piece]) -> Finding? {
-  claim (result is none) == one.is_stamped_alike(pieces)
-  claim if result is some(finding) { finding.topic == :mixed_stamps }
+fn describe_unsettled(one: Series, overlap: Overlap) -> Finding {
+  winner = one.files[overlap.winner].listed
+  loser = one.files[overlap.loser].listed
+  where_it_is = place(one, overlap.span, one.axis().offset_of(winner.first))
+  detail = "{where_it_is}: {winner.path} is used, but isn't known to be newer than {loser.path}"
+  Finding { topic: :overlap, detail }
+}
 
-  axis = one.axis()
-  winners = pieces.filter_map(piece => piece.source)
-  earliest = one.files[try winners.first()].listed
-  stamping = axis.offset_of(earliest.first)
-  other =
-    try winners.first_where(index => axis.offset_of(one.files[index].listed.first) != stamping)
-  paths = "{earliest.path} and {one.files[other].listed.path}"
+pub fn mixed_stamps(one: Series, mixed: MixedStamps) -> Finding {
+  claim result.topic == :mixed_stamps
+
+  paths = "{mixed.earliest.path} and {mixed.other.path}"
   detail = "{one.id.text()}: {paths} are stamped at different times in their steps"
   Finding { topic: :mixed_stamps, detail }
 }

@@ -1,5 +1,6 @@
 // Works out what to read of a series for a period, as the rows that `pick` prints.
 import csv
+import ./conflicts
 import ./coverage { Piece }
 import ./findings { Finding }
 import ./names { ListedFile, Stamp }
@@ -156,8 +157,11 @@ pub fn Pick.new(one: Series, period: Period) -> Pick {
   pieces = one.cover(wanted)
   proof series.whole_cover(one, pieces, wanted)
 
-  var warnings = findings.overlaps(one, pieces).filter(finding => finding.topic.is_problem)
-  if findings.mixed_stamps(one, pieces) is some(finding) { warnings.push(finding) }
+  var warnings = findings.unsettled_overlaps(one, pieces)
+  if conflicts.mixed_stamps(one, pieces) is some(mixed) {
+    warnings.push(findings.mixed_stamps(one, mixed))
+  }
+
   if wanted.count() == 0 { warnings.push(findings.no_days(one)) }
   rows = pieces.map(piece => row_for(one, piece))
 
