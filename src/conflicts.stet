@@ -1,7 +1,7 @@
 // Decides whether the files that are chosen for a series leave any doubt, by overlapping others or
 // by being stamped in different ways. findings.stet has the words for it.
 import ./coverage { Overlap, Piece }
-import ./names { ListedFile, no_revision }
+import ./names { ListedFile }
 import ./series { Series }
 
 pub spec fn loses_a_step(
@@ -44,14 +44,14 @@ pub type Outcome =
 pub fn outcome_of(one: Series, overlap: Overlap) -> Outcome {
   winner = one.files[overlap.winner]
   loser = one.files[overlap.loser]
-  if loser.listed.revision == no_revision {
-    :unsettled
-  } else if loser.listed.revision < winner.listed.revision {
-    :replaced
-  } else if loser.listed.revision == winner.listed.revision and winner.rank < loser.rank {
-    :outranked
-  } else {
-    :unsettled
+
+  // A file with no revision loses, but it may be the newer one.
+  if loser.listed.revision is :unknown { return :unsettled }
+
+  match loser.listed.revision.compared_with(winner.listed.revision) {
+    :older => :replaced
+    :same if winner.rank < loser.rank => :outranked
+    :same | :newer => :unsettled
   }
 }
 

@@ -1,5 +1,5 @@
 // Chooses a file for each step of a period. Steps are just numbers here.
-import ./names { Revision }
+import ./revisions { Revision }
 import ./spans { Span }
 
 // What one file has to offer. A lower rank is better.
@@ -25,7 +25,8 @@ pub spec fn is_well_chosen(piece: Piece, offers: [Offer]) -> Bool {
 spec fn is_no_better(offer: Offer, other: Offer) -> Bool {
   opaque
 
-  offer.revision < other.revision or (offer.revision == other.revision and offer.rank >= other.rank)
+  offer.revision.value() < other.revision.value()
+    or (offer.revision.value() == other.revision.value() and offer.rank >= other.rank)
 }
 
 pub spec fn meet(a: Span, b: Span) -> Bool { max(a.start, b.start) < min(a.end, b.end) }
@@ -68,10 +69,7 @@ pub fn choose(offers: [Offer], period: Span) -> List<Piece> {
     }
 
     open.retain(index => offers[index].span.end > at)
-    source: Size? = open.max_by(index => (offers[index].revision, -offers[index].rank))
-    prove every index in open {
-      source is some(best) and is_no_better(offers[index], offers[best])
-    }
+    source = winner_among(open, offers)
 
     // The choice stands until its source ends or another offer starts.
     var end = period.end
@@ -85,6 +83,31 @@ pub fn choose(offers: [Offer], period: Span) -> List<Piece> {
   }
 
   pieces
+}
+
+// Returns the first of these indexes whose offer no other's beats.
+fn winner_among(open: [Size], offers: [Offer]) -> Size? {
+  proved require every index in open { index < offers.size }
+  claim match result {
+    some(winner) => open.has(winner)
+      and every index in open { is_no_better(offers[index], offers[winner]) }
+    none => open.is_empty()
+  }
+
+  var leader = try open.first()
+  for index in open[1..] {
+    if offers[index].beats(offers[leader]) { leader = index }
+  }
+
+  leader
+}
+
+fn Offer.beats(self, other: Offer) -> Bool {
+  match @revision.compared_with(other.revision) {
+    :newer => true
+    :same => @rank < other.rank
+    :older => false
+  }
 }
 
 // Lengthens the last piece instead, if it has the same source.

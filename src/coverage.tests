@@ -1,9 +1,9 @@
 // The tests number these from -1.
-const revisions: List<Revision> =
-  ["latest", "v0", "v1", "v2"].map(folder => names.revision_of(folder))
+const sample_revisions: List<Revision> =
+  ["latest", "v0", "v1", "v2"].map(folder => revisions.of_folder(folder))
 
 fn offer(start: Int, end: Int, revision: Int, rank: Size = 0) -> Offer {
-  Offer { span: Span { start, end }, revision: revisions[revision + 1], rank }
+  Offer { span: Span { start, end }, revision: sample_revisions[revision + 1], rank }
 }
 
 fn piece(start: Int, end: Int, source: Size?) -> Piece {

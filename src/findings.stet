@@ -5,7 +5,7 @@ import ./calendars { Calendars, Kind }
 import ./conflicts { MixedStamps }
 import ./coverage { Overlap, Piece }
 import ./declarations { gregorian_start }
-import ./names { ListedFile, SeriesId, no_revision }
+import ./names { ListedFile, SeriesId }
 import ./series { Reason, Series }
 import ./signs
 import ./spans { Span }
@@ -82,7 +82,7 @@ pub spec fn has_all_overlaps(found: [Finding], one: Series, pieces: [Piece]) -> 
 }
 
 spec fn is_known_no_newer(file: ListedFile, other: ListedFile) -> Bool {
-  file.revision != no_revision and file.revision <= other.revision
+  0 <= file.revision.value() <= other.revision.value()
 }
 
 spec fn names_both(text: Str, winner: ListedFile, loser: ListedFile) -> Bool {

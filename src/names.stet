@@ -2,7 +2,7 @@
 // …/v20190624/tas_day_UKESM1-0-LL_historical_r1i1p1f2_gn_18500101-19491230.nc.
 // No calendar is known here, so February 30 is as good as any other date.
 import ./calendars { Date, Day, Month, Year }
-import ./numbers { Number }
+import ./revisions { Revision }
 
 pub data Run { model: Text, experiment: Text, member: Text }
 
@@ -28,26 +28,6 @@ pub type MinuteOfDay = Int where 0 <= it < 24 * 60
 // The time of a step. Parts that the name leaves out are the earliest that they could be.
 pub data Stamp { date: Date, minute: MinuteOfDay }
 
-// A revision is the number in a folder's name, such as v20190624. A higher one is newer.
-pub type Revision { is_known: Bool, number: Number }
-  claim @is_known or @number == numbers.zero
-
-Revision is Ordered
-
-// This is lower than any other.
-pub const no_revision = Revision { is_known: false, number: numbers.zero }
-
-spec fn Revision.value(self) -> Int {
-  if @is_known { @number.value() } else { -1 }
-}
-
-pub proof fn revisions_compare_by_value(a: Revision, b: Revision) {
-  claim (a < b) == (a.value() < b.value()) and (a == b) == (a.value() == b.value())
-  claim (a == no_revision) == (a.value() < 0)
-
-  numbers.compare_by_value(a.number, b.number)
-}
-
 pub type ListedFile {
   pub readonly path: Text,
   pub readonly series: SeriesId,
@@ -57,7 +37,7 @@ pub type ListedFile {
 }
   // The series, the dates and the revision are the ones that the path spells.
   claim is_name_of(last_name(@path), @series, @first, @last)
-  claim @revision.value() == revision_in(parent_name(@path))
+  claim @revision.value() == revisions.value_in(folder_of(@path))
 
   claim is_one_column(@path)
 
@@ -76,21 +56,6 @@ spec fn last_name(path: [u8]) -> [u8] {
 }
 
 spec fn folder_of(path: [u8]) -> [u8] { path[..path.find_last('/') else 0] }
-
-// The name of the folder that a file is in. An empty part or "." leads to no other folder.
-spec fn parent_name(path: [u8]) -> [u8] {
-  folder_of(path).parts('/').last_where(name => name != "" and name != ".") else ""
-}
-
-// A spec's Int has no limit.
-spec fn revision_in(folder_name: [u8]) -> Int {
-  digits = folder_name.strip_prefix("v") else return -1
-  if digits.size > 0 and (every c in digits { c.is_digit() }) {
-    value_of_digits(digits, 10)
-  } else {
-    -1
-  }
-}
 
 spec fn is_name_of(name: [u8], id: SeriesId, first: Stamp, last: Stamp) -> Bool {
   if not name.ends_with(".nc") { return false }
@@ -217,7 +182,7 @@ pub fn parse(path: Str) -> ListedFile? {
       grid,
       frequency,
     },
-    revision: revision_of(folder),
+    revision: revisions.of_folder(folder),
     first: parse_stamp(first, frequency),
     last: parse_stamp(last, frequency),
   }
@@ -233,14 +198,6 @@ fn split_path(path: Str) -> (Str, Str) {
 
   (before, after) = path.cut_last('/')
   if after is some(name) { (before, name) } else { ("", path) }
-}
-
-// "v2/" and "v2/." are the folder v2 too.
-pub fn revision_of(folder: Str) -> Revision {
-  name = folder.split('/').list().last_where(part => part != "" and part != ".") else ""
-  digits = name.strip_prefix("v") else return no_revision
-  number = numbers.parse(digits) else return no_revision
-  Revision { is_known: true, number }
 }
 
 // A table's name has its frequency in it, as Amon and 6hrLev do. AERhr lacks its 1, and

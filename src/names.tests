@@ -1,8 +1,8 @@
+import ./numbers
+
 fn file_at(path: Str) -> ListedFile { parse(path) else panic("it has time steps") }
 
-fn revision(digits: Str) -> Revision {
-  Revision { is_known: true, number: numbers.parse(digits) else panic("it's digits") }
-}
+fn revision(digits: Str) -> Revision { :numbered(numbers.parse(digits) else panic("it's digits")) }
 
 test "a path gives its series, revision and dates" {
   path = "CMIP6/gn/v20190624/ua_3hr_UKESM1-0-LL_ssp585_r2i1p1f2_gn_201501010130-204902302230.nc"
@@ -20,7 +20,7 @@ test "only the folder that a file is in gives its revision" {
   name = "tas_Amon_M_historical_r1_gn_185001-185012.nc"
   expect file_at("v3/{name}").revision == revision("3")
   expect file_at("https://example.org/v1/v20200101/{name}").revision == revision("20200101")
-  expect file_at(each("", "/", "v2/latest/", "v/", "v2b/", "2/") + name).revision == no_revision
+  expect file_at(each("", "/", "v2/latest/", "v/", "v2b/", "2/") + name).revision == :unknown
 }
 
 test "a folder may have underscores or .nc in its name" {

@@ -1,6 +1,7 @@
 // The numbers in names, which may be too long for an Int, and are only ever compared.
 
-// With no leading zeros, the one with more digits is larger.
+// With no leading zeros, the one with more digits is larger. `<` goes by the fields in their order,
+// so `digit_count` has to come first.
 pub type Number { digit_count: Int, digits: Text }
   claim @digit_count == @digits.size and are_digits(@digits) and not @digits.starts_with("0")
 
@@ -13,7 +14,6 @@ pub spec fn are_digits(text: [u8]) -> Bool {
 // A spec's Int has no limit.
 pub spec fn Number.value(self) -> Int { value_of_digits(@digits, 10) }
 
-pub const zero = Number { digit_count: 0, digits: "" }
 pub const digit_bytes = ascii_set("0123456789")
 
 pub fn parse(text: Str) -> Number? {

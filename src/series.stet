@@ -181,7 +181,7 @@ spec fn Series.has_nothing_better(self, pieces: [Piece]) -> Bool {
     if file.span.has(step) {
       piece.source is some(source)
         and source < @files.size
-        and @files[source].listed.revision >= file.listed.revision
+        and @files[source].listed.revision.value() >= file.listed.revision.value()
     }
   }
 }
@@ -190,7 +190,8 @@ spec fn Series.has_nothing_better(self, pieces: [Piece]) -> Bool {
 spec fn Series.has_nothing_nearer(self, pieces: [Piece]) -> Bool {
   every piece in pieces, step in piece.span.start..piece.span.end, file in @files {
     if file.span.has(step) and piece.source is some(source) and source < @files.size {
-      file.listed.revision != @files[source].listed.revision or @files[source].rank <= file.rank
+      file.listed.revision.value() != @files[source].listed.revision.value()
+        or @files[source].rank <= file.rank
     }
   }
 }
