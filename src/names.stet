@@ -86,21 +86,19 @@ spec fn spells(digits: [u8], stamp: Stamp, frequency: Frequency) -> Bool {
   }
 }
 
-pub table Problem  | message: Str {
-  not_utf8         | "isn't UTF-8"
-  several_names    | "has more than one file name"
-  several_columns  | "has a space, a tab or a comma"
-  semicolon_or_bar | "has a semicolon or a bar"
-  not_cmip6        | "isn't a CMIP6 file name"
-  unknown_table    | "has a table whose time step isn't known"
-  no_dates         | "has no dates"
-  wrong_digits     | "has dates that aren't written as its table's are"
-  no_such_time     | "has a month, a day or a time that's out of range"
+pub table Problem    | message: Str {
+  not_utf8           | "isn't UTF-8"
+  several_names      | "has more than one file name"
+  space_tab_or_comma | "has a space, a tab or a comma"
+  semicolon_or_bar   | "has a semicolon or a bar"
+  not_cmip6          | "isn't a CMIP6 file name"
+  unknown_table      | "has a table whose time step isn't known"
+  no_dates           | "has no dates"
+  wrong_digits       | "has dates that aren't written as its table's are"
+  no_such_time       | "has a month, a day or a time that's out of range"
 }
 
 const name_bytes = ascii_set_where(c => c is 'a'..='z' | 'A'..='Z' | '0'..='9' | '-')
-const column_separators = ascii_set(" \t,")
-const semicolon_and_bar = ascii_set(";|")
 
 // Each part is letters, digits and hyphens, and the grid starts with a letter.
 spec fn SeriesId.is_well_formed(self) -> Bool {
@@ -154,8 +152,7 @@ pub fn parse(path: Str) -> ListedFile? {
   (folder, name) = split_path(path)
   stem = name.strip_suffix(".nc") else fail Problem.not_cmip6
   if folder.split('/').any(part => has_file_name(part)) { fail Problem.several_names }
-  if path.bytes.find_in(column_separators) is not none { fail Problem.several_columns }
-  if path.bytes.find_in(semicolon_and_bar) is not none { fail Problem.semicolon_or_bar }
+  if column_problem(path) is some(problem) { fail problem }
 
   parts = stem.split('_').list()
   [variable, table_id, model, experiment, member, grid, ..] = parts else fail Problem.not_cmip6
@@ -192,6 +189,15 @@ pub fn parse(path: Str) -> ListedFile? {
 // at least six parts, and ".nc" alone isn't enough, since it's in hosts such as nci.org.au's.
 fn has_file_name(text: Str) -> Bool { text.contains(".nc") and text.split('_').count() >= 6 }
 
+const column_separators = ascii_set(" \t,;|")
+const space_tab_and_comma = ascii_set(" \t,")
+
+// Returns why the path may have another of the listing's columns in it.
+fn column_problem(path: [u8]) -> Problem? {
+  if path.find_in(column_separators) is none { return none }
+  if path.find_in(space_tab_and_comma) is none { :semicolon_or_bar } else { :space_tab_or_comma }
+}
+
 // Returns the folder and the last name of a path.
 fn split_path(path: Str) -> (Str, Str) {
   claim result.0 == folder_of(path) and result.1 == last_name(path)
@@ -213,6 +219,10 @@ pub fn frequency_of(table_id: Str) -> Frequency? {
   none
 }
 
+// January 1 at 00:00, as YYYYMMDDhhmm. A shorter stamp takes the parts that it lacks from here, so
+// that every stamp can be read in one way. None lacks its year.
+const start_of_year = "000001010000"
+
 // Reads as much of YYYYMMDDhhmm as the frequency calls for.
 fn parse_stamp(text: Str, frequency: Frequency) -> Stamp {
   claim if succeeds { spells(text, result, frequency) }
@@ -222,7 +232,7 @@ fn parse_stamp(text: Str, frequency: Frequency) -> Stamp {
 
   if text.size != frequency.digits { fail Problem.wrong_digits }
 
-  padded = text + "000001010000"[text.size..]
+  padded = text + start_of_year[text.size..]
   number = padded.parse_digits(10) else fail Problem.wrong_digits
   month = Month.of(number / 1_000_000 % 100) else fail Problem.no_such_time
   day = Day.of(number / 10_000 % 100) else fail Problem.no_such_time

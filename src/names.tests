@@ -57,15 +57,15 @@ test "a bad name is refused, with the reason" {
     ("tas_Amon_M_historical_r1i1p1_185001-185012.nc", :not_cmip6),
     ("tas_Amon_M_historical_r1_gn_x_185001-185012.nc", :not_cmip6),
     ("tas_Amon_M_historical_r1__185001-185012.nc", :not_cmip6),
-    ("1024 tas_Amon_M_historical_r1_gn_185001-185012.nc", :several_columns),
-    ("My Data/v3/tas_Amon_M_historical_r1_gn_185001-185012.nc", :several_columns),
-    ("a,b/co2_Amon_M_historical_r1_gn_185001-201412-clim.nc", :several_columns),
-    ("1024\tv1/tas_Amon_M_historical_r1_gn.nc", :several_columns),
+    ("1024 tas_Amon_M_historical_r1_gn_185001-185012.nc", :space_tab_or_comma),
+    ("My Data/v3/tas_Amon_M_historical_r1_gn_185001-185012.nc", :space_tab_or_comma),
+    ("a,b/co2_Amon_M_historical_r1_gn_185001-201412-clim.nc", :space_tab_or_comma),
+    ("1024\tv1/tas_Amon_M_historical_r1_gn.nc", :space_tab_or_comma),
     ("v1/tas_Amon_M_historical_r1_gn_185001-185012.nc,1024", :not_cmip6),
     ("1024;tas_Amon_M_historical_r1_gn_185001-185012.nc", :semicolon_or_bar),
     ("1024|v1/orog_fx_M_historical_r1_gn.nc", :semicolon_or_bar),
     ("a;b/co2_Amon_M_historical_r1_gn_185001-201412-clim.nc", :semicolon_or_bar),
-    ("1024| v1/tas_Amon_M_historical_r1_gn_185001-185012.nc", :several_columns),
+    ("1024| v1/tas_Amon_M_historical_r1_gn_185001-185012.nc", :space_tab_or_comma),
     ("v1/tas_Amon_M_historical_r1_gn_185001-185012.nc;1024", :not_cmip6),
     ("orog_fx_M_historical_r1_gn.nc|v1/orog_fx_M_historical_r1_gn.nc", :several_names),
     ("orog_fx_M_historical_r1_gn_185001-185001.nc", :unknown_table),
