@@ -6,10 +6,10 @@ import ./picks
 import ./series { Series }
 
 // How a series does for a period.
-type Fit = whole | no_days | mixed_stamps | missing_steps(Int)
+type Fit = meets | no_days | mixed_stamps | missing_steps(Int)
 
 fn fit(one: Series, period: Period) -> Fit {
-  claim (result == :whole) == picks.is_whole(one, period)
+  claim (result == :meets) == picks.meets_period(one, period)
 
   wanted = one.axis().steps_between(period.first, period.last)
   if wanted.count() == 0 { return :no_days }
@@ -21,7 +21,7 @@ fn fit(one: Series, period: Period) -> Fit {
     return :missing_steps(missing.sum(piece => piece.span.count()))
   }
 
-  if conflicts.mixed_stamps(one, pieces) is none { :whole } else { :mixed_stamps }
+  if conflicts.mixed_stamps(one, pieces) is none { :meets } else { :mixed_stamps }
 }
 
 // The first need that can't be met together with those above it.
@@ -36,7 +36,7 @@ pub spec fn meets(one: Series, need: Need) -> Bool {
   one.id.run.experiment == need.experiment
     and one.id.table_id == need.table_id
     and one.id.variable == need.variable
-    and picks.is_whole(one, need.period)
+    and picks.meets_period(one, need.period)
 }
 
 // Each need is met by the series at its index, and no table's variable changes grid.
@@ -123,7 +123,7 @@ fn meeting(own: [read Series], need: Need) -> List<read Series> {
     if meets(one, need) { result.has(one) }
   }
 
-  own.filter(one => need.asks_for(one.id) and fit(one, need.period) == :whole)
+  own.filter(one => need.asks_for(one.id) and fit(one, need.period) == :meets)
 }
 
 fn best_grid(grids: [Text]) -> Text {
@@ -133,7 +133,7 @@ fn best_grid(grids: [Text]) -> Text {
 fn explain(own: [read Series], need: Need) -> Text {
   fits = own.filter(one => need.asks_for(one.id)).map(one => fit(one, need.period))
   if fits.is_empty() { return "isn't listed" }
-  if fits.has(:whole) { return "changes grid" }
+  if fits.has(:meets) { return "changes grid" }
   if fits.has(:no_days) { return "has no days" }
   if fits.has(:mixed_stamps) { return "has mixed stamps" }
 

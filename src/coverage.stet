@@ -17,12 +17,12 @@ pub spec fn is_well_chosen(piece: Piece, offers: [Offer]) -> Bool {
       and offers[source].span.start <= piece.span.start
       and piece.span.end <= offers[source].span.end
       and every offer in offers {
-        if meet(offer.span, piece.span) { is_no_better(offer, offers[source]) }
+        if meet(offer.span, piece.span) { cannot_beat(offer, offers[source]) }
       }
   }
 }
 
-spec fn is_no_better(offer: Offer, other: Offer) -> Bool {
+spec fn cannot_beat(offer: Offer, other: Offer) -> Bool {
   opaque
 
   offer.revision.value() < other.revision.value()
@@ -90,7 +90,7 @@ fn winner_among(open: [Size], offers: [Offer]) -> Size? {
   proved require every index in open { index < offers.size }
   claim match result {
     some(winner) => open.has(winner)
-      and every index in open { is_no_better(offers[index], offers[winner]) }
+      and every index in open { cannot_beat(offers[index], offers[winner]) }
     none => open.is_empty()
   }
 

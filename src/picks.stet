@@ -70,15 +70,19 @@ spec fn Row.belongs_to(self, one: Series) -> Bool {
     and @calendar == one.calendar.kind.title
 }
 
-// There's a row for each piece that's chosen for the period's steps, in order.
+// There's a row for each piece, in order.
+spec fn Pick.shows(self, pieces: [Piece], one: Series) -> Bool {
+  @rows.size == pieces.size and every i, piece in pieces { @rows[i].shows(piece, one) }
+}
+
+// The rows are the pieces that are chosen for the period's steps.
 pub spec fn Pick.answers(self, one: Series, period: Period) -> Bool {
   opaque
 
   any wanted: Span, pieces: List<Piece> {
     one.axis().is_period(wanted, period.first, period.last)
       and one.is_cover(pieces, wanted)
-      and @rows.size == pieces.size
-      and every i, piece in pieces { @rows[i].shows(piece, one) }
+      and @shows(pieces, one)
   }
 }
 
@@ -86,11 +90,7 @@ pub spec fn Pick.answers(self, one: Series, period: Period) -> Bool {
 pub spec fn Pick.is_stamped_alike(self, one: Series) -> Bool {
   opaque
 
-  any pieces: List<Piece> {
-    one.is_stamped_alike(pieces)
-      and @rows.size == pieces.size
-      and every i, piece in pieces { @rows[i].shows(piece, one) }
-  }
+  any pieces: List<Piece> { one.is_stamped_alike(pieces) and @shows(pieces, one) }
 }
 
 // A file that loses a step to one of the rows is known to be no newer, or has a warning.
@@ -98,14 +98,12 @@ spec fn Pick.has_all_overlaps(self, one: Series) -> Bool {
   opaque
 
   any pieces: List<Piece> {
-    findings.has_all_overlaps(@warnings, one, pieces)
-      and @rows.size == pieces.size
-      and every i, piece in pieces { @rows[i].shows(piece, one) }
+    findings.has_all_overlaps(@warnings, one, pieces) and @shows(pieces, one)
   }
 }
 
 // Every time in the period is in a step that a usable file has.
-pub spec fn is_covered(one: Series, period: Period) -> Bool {
+pub spec fn holds_every_step(one: Series, period: Period) -> Bool {
   opaque
 
   every stamp: Stamp {
@@ -115,8 +113,9 @@ pub spec fn is_covered(one: Series, period: Period) -> Bool {
   }
 }
 
-// The period has some steps, usable files have them all, and those that win are stamped alike.
-pub spec fn is_whole(one: Series, period: Period) -> Bool {
+// The series would meet a need for the period: that has some steps, usable files have them all, and
+// those that win are stamped alike.
+pub spec fn meets_period(one: Series, period: Period) -> Bool {
   opaque
 
   wanted = one.axis().steps_between(period.first, period.last)
@@ -126,7 +125,7 @@ pub spec fn is_whole(one: Series, period: Period) -> Bool {
 }
 
 // The rows read every step of the period, from files of this series that are stamped alike.
-pub spec fn Pick.is_all_of(self, one: Series, period: Period) -> Bool {
+pub spec fn Pick.reads_every_step(self, one: Series, period: Period) -> Bool {
   @answers(one, period)
     and not @rows.is_empty()
     and (every row in @rows { row.status == :read })
@@ -135,10 +134,10 @@ pub spec fn Pick.is_all_of(self, one: Series, period: Period) -> Bool {
 
 pub fn Pick.new(one: Series, period: Period) -> Pick {
   claim result.answers(one, period)
-  claim if result.is_complete() { is_covered(one, period) }
+  claim if not result.has_missing_row() { holds_every_step(one, period) }
   claim result.is_stamped_alike(one) or result.warnings.any(warning => warning.topic.is_problem)
   claim result.has_all_overlaps(one)
-  claim if is_whole(one, period) { result.is_all_of(one, period) }
+  claim if meets_period(one, period) { result.reads_every_step(one, period) }
 
   // Nobody is told to read past either end of a file, or to read nothing.
   claim every row in result.rows {
@@ -168,7 +167,7 @@ pub fn Pick.new(one: Series, period: Period) -> Pick {
   Pick { rows, warnings }
 }
 
-pub fn Pick.is_complete(self) -> Bool { @rows.all(row => row.status == :read) }
+pub fn Pick.has_missing_row(self) -> Bool { @rows.any(row => row.status == :missing) }
 
 fn row_for(one: Series, piece: Piece) -> Row {
   claim result.shows(piece, one)

@@ -62,7 +62,7 @@ fn write_picks(
   } except [add]
 
   claim if succeeds and result == 0 {
-    every one in all_series { picks.is_covered(one, period) }
+    every one in all_series { picks.holds_every_step(one, period) }
   }
 
   claim if succeeds and not warnings.any(warning => warning.topic.is_problem) {
@@ -79,7 +79,7 @@ fn write_picks(
   for one in all_series {
     pick = Pick(one, period)
     write_rows(edit writer, pick, edit warnings, add)
-    if not pick.is_complete() { incomplete += 1 }
+    if pick.has_missing_row() { incomplete += 1 }
   }
 
   incomplete
@@ -88,7 +88,8 @@ fn write_picks(
 // Returns whether every series is covered, with nothing in doubt.
 pub fn print_pick(archive: Archive, calendars: Calendars, period: Period) -> Bool {
   claim if succeeds and result {
-    archive.uses_every_file() and every one in archive.all_series { picks.is_covered(one, period) }
+    archive.uses_every_file()
+      and every one in archive.all_series { picks.holds_every_step(one, period) }
   }
 
   // All isn't well if a series' rows are from files that are stamped in different ways.
@@ -127,14 +128,16 @@ fn write_ensemble(
   // Every step of every need is written for each member that's chosen.
   claim if succeeds {
     every choice in ensemble.chosen, at in 0..needs.size {
-      any write_rows(_, pick) returned _ { pick.is_all_of(choice.series[at], needs[at].period) }
+      any write_rows(_, pick) returned _ {
+        pick.reads_every_step(choice.series[at], needs[at].period)
+      }
     }
   }
 
   // No other row is written.
   claim before csv.Writer.write_record<picks.Row>(_, row) {
     any choice in ensemble.chosen, at in 0..needs.size, pick: Pick {
-      pick.is_all_of(choice.series[at], needs[at].period) and pick.rows.has(row)
+      pick.reads_every_step(choice.series[at], needs[at].period) and pick.rows.has(row)
     }
   } except [add]
 

@@ -12,7 +12,8 @@ pub data File { listed: ListedFile, span: Span, rank: Size }
 pub type Reason = bad_dates(steps.Fault) | julian
 pub data LeftOut { listed: ListedFile, reason: Reason }
 
-// `files` is in the order that settles a tie: earliest start, then longest, then by path.
+// A step goes to the file with the newest revision, and within that to the best-ranked. The order
+// of `files` settles a tie of both: earliest start, then longest, then by path.
 pub type Series {
   pub readonly id: SeriesId,
   pub readonly declaration: Declaration,
@@ -164,8 +165,8 @@ pub spec fn Series.is_cover(self, pieces: [Piece], period: Span) -> Bool {
   coverage.divides(pieces, period)
     and coverage.are_in_order(pieces)
     and @holds_its_steps(pieces)
-    and @has_nothing_better(pieces)
-    and @has_nothing_nearer(pieces)
+    and @has_nothing_newer(pieces)
+    and @has_nothing_better_ranked(pieces)
 }
 
 // Nobody is sent to a file for a step that it lacks.
@@ -175,8 +176,8 @@ spec fn Series.holds_its_steps(self, pieces: [Piece]) -> Bool {
   }
 }
 
-// Nobody is given an old revision of a step, or told that it's missing, when a file has better.
-spec fn Series.has_nothing_better(self, pieces: [Piece]) -> Bool {
+// If a file holds a step, nobody is told that it's missing, or given an older revision of it.
+spec fn Series.has_nothing_newer(self, pieces: [Piece]) -> Bool {
   every piece in pieces, step in piece.span.start..piece.span.end, file in @files {
     if file.span.has(step) {
       piece.source is some(source)
@@ -187,7 +188,7 @@ spec fn Series.has_nothing_better(self, pieces: [Piece]) -> Bool {
 }
 
 // Nobody is sent to a file for a step that a better-ranked one has in the same revision.
-spec fn Series.has_nothing_nearer(self, pieces: [Piece]) -> Bool {
+spec fn Series.has_nothing_better_ranked(self, pieces: [Piece]) -> Bool {
   every piece in pieces, step in piece.span.start..piece.span.end, file in @files {
     if file.span.has(step) and piece.source is some(source) and source < @files.size {
       file.listed.revision.value() != @files[source].listed.revision.value()
