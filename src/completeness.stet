@@ -15,7 +15,7 @@ fn fit(one: Series, period: Period) -> Fit {
   if wanted.count() == 0 { return :no_days }
 
   pieces = one.cover(wanted)
-  proof series.whole_cover(one, pieces, wanted)
+  proof series.misses_what_no_file_holds(one, pieces, wanted)
   missing = pieces.filter(piece => piece.source is none)
   if not missing.is_empty() {
     return :missing_steps(missing.sum(piece => piece.span.count()))

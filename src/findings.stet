@@ -199,7 +199,7 @@ fn gaps(one: Series, pieces: [Piece]) -> List<Finding> {
 
   missing = pieces.filter(piece => piece.source is none)
   found = missing.map(piece => Finding { topic: :gap, detail: place(one, piece.span, 0) })
-  proof missing_pieces_are_gaps(one, pieces)
+  proof if one.extent() is some(extent) { series.misses_what_no_file_holds(one, pieces, extent) }
   prove every i, piece in missing { found[i].is_gap(one, piece.span) }
   prove every step: Int {
     if one.lacks(step) {
@@ -208,13 +208,6 @@ fn gaps(one: Series, pieces: [Piece]) -> List<Finding> {
   }
 
   found
-}
-
-proof fn missing_pieces_are_gaps(one: Series, pieces: [Piece]) {
-  require one.extent() is some(extent) and one.is_cover(pieces, extent)
-  claim every step: Int {
-    one.lacks(step) == any piece in pieces { piece.source is none and piece.span.has(step) }
-  }
 }
 
 fn overlaps(one: Series, pieces: [Piece]) -> List<Finding> {

@@ -154,7 +154,7 @@ pub fn Pick.new(one: Series, period: Period) -> Pick {
 
   wanted = one.axis().steps_between(period.first, period.last)
   pieces = one.cover(wanted)
-  proof series.whole_cover(one, pieces, wanted)
+  proof series.misses_what_no_file_holds(one, pieces, wanted)
 
   var warnings = findings.unsettled_overlaps(one, pieces)
   if conflicts.mixed_stamps(one, pieces) is some(mixed) {

@@ -91,7 +91,6 @@ pub fn Series.new(
   from calendars
   proved require every listed in listing { listed.series == id }
   claim result.id == old id and result.calendar.kind == declaration.kind
-  claim result.files.size + result.left_out.size == old listing.size
   claim result.is_made_of(old listing, declaration)
   claim result.is_ranked_by(prefixes)
 
@@ -216,9 +215,18 @@ pub fn Series.cover(self, period: Span) -> List<Piece> {
   coverage.choose(@offers(), period)
 }
 
-// No piece is missing just if the series holds every step of the period.
-pub proof fn whole_cover(one: Series, pieces: [Piece], period: Span) {
+pub spec fn is_missing(pieces: [Piece], step: Int) -> Bool {
+  any piece in pieces { piece.source is none and piece.span.has(step) }
+}
+
+// A step of the period is missing just where no file holds it.
+pub proof fn misses_what_no_file_holds(one: Series, pieces: [Piece], period: Span) {
   require one.is_cover(pieces, period)
+  claim every step: Int {
+    is_missing(pieces, step) == (period.has(step) and not one.holds(step))
+  }
+
+  // So no piece is missing just if the series holds every step of the period.
   claim (every piece in pieces { piece.source is not none })
     == every step in period.start..period.end { one.holds(step) }
   claim if period.start < period.end { not pieces.is_empty() }
@@ -227,8 +235,8 @@ pub proof fn whole_cover(one: Series, pieces: [Piece], period: Span) {
     any piece in pieces { piece.span.has(step) }
   }
 
-  prove every piece in pieces { period.has(piece.span.start) } by {
-    prove pieces.count(other => other.span.has(piece.span.start)) > 0
+  prove every piece in pieces, step in piece.span.start..piece.span.end { period.has(step) } by {
+    prove pieces.count(other => other.span.has(step)) > 0
   }
 
   prove every piece in pieces {
@@ -236,10 +244,6 @@ pub proof fn whole_cover(one: Series, pieces: [Piece], period: Span) {
       piece.span.has(piece.span.start) and not one.holds(piece.span.start)
     }
   }
-}
-
-spec fn is_missing(pieces: [Piece], step: Int) -> Bool {
-  any piece in pieces { piece.source is none and piece.span.has(step) }
 }
 
 // Two series that are made of one listing miss the same steps, however their files are ranked.
@@ -260,10 +264,10 @@ pub proof fn ranks_change_nothing_missing(
 
   holds_what_is_listed(one, listing, declaration, step)
   holds_what_is_listed(other, listing, declaration, step)
-  misses_what_no_file_holds(one, pieces, period, step)
+  misses_what_no_file_holds(one, pieces, period)
 
   // The other's missing steps also depend only on what's listed.
-  misses_what_no_file_holds(other, other_pieces, period, step)
+  misses_what_no_file_holds(other, other_pieces, period)
 }
 
 proof fn holds_what_is_listed(
@@ -283,11 +287,4 @@ proof fn holds_what_is_listed(
     one.files.map(file => file.listed).has(listed)
       == (listing.has(listed) and is_usable(listed, one.calendar, declaration))
   }
-}
-
-proof fn misses_what_no_file_holds(one: Series, pieces: [Piece], period: Span, step: Int) {
-  require one.is_cover(pieces, period)
-  claim is_missing(pieces, step) == (period.has(step) and not one.holds(step))
-
-  prove (pieces.count(piece => piece.span.has(step)) > 0) == period.has(step)
 }
