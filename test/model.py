@@ -176,42 +176,60 @@ class Archive:
     def steps_from(self, series, first, last):
         return [step for step in all_steps(CALENDAR_OF[series.model], self.era, series.table) if first <= step <= last]
 
-    def cover(self, series, wanted):
-        """Returns the runs of steps, each as (file, steps, indexes), and the lines about overlaps and stamps."""
-        index_in = {
-            file: {step: index for index, step in enumerate(self.steps_from(series, file.first, file.last))}
-            for file in self.usable[series]
+
+class Cover:
+    """Chooses a file for each wanted step of a series."""
+
+    def __init__(self, archive, series, wanted):
+        self.wanted = wanted
+        self.index_in = {
+            file: {step: index for index, step in enumerate(archive.steps_from(series, file.first, file.last))}
+            for file in archive.usable[series]
         }
-        files = sorted(index_in, key=lambda file: (file.first, -len(index_in[file]), file.path))
-        source = {}
-        for file in sorted(files, key=lambda file: (1 if file.revision is None else -file.revision, self.rank(file))):
-            for step in index_in[file]:
-                source.setdefault(step, file)
+        self.files = sorted(self.index_in, key=lambda file: (file.first, -len(self.index_in[file]), file.path))
 
-        def runs_of(steps):
-            return [(file, list(run)) for file, run in itertools.groupby(steps, key=source.get)]
+        def newest_then_rank(file):
+            return 1 if file.revision is None else -file.revision, archive.rank(file)
 
-        overlaps = []
-        for loser in files:
-            for winner, run in runs_of(step for step in wanted if step in index_in[loser]):
-                if winner == loser:
-                    continue
-                where = f"{place(series, run, winner.offsets[0])}: {winner.path}"
-                if loser.revision is not None and loser.revision != winner.revision:
-                    overlaps.append((run[0], f"replaced: {where} replaces {loser.path}"))
-                elif loser.revision is None or self.rank(winner) >= self.rank(loser):
-                    overlaps.append((run[0], f"overlap: {where} is used, but isn't known to be newer than {loser.path}"))
+        self.source = {}
+        for file in sorted(self.files, key=newest_then_rank):
+            for step in self.index_in[file]:
+                self.source.setdefault(step, file)
 
-        runs = [(file, run, file and [index_in[file][step] for step in run]) for file, run in runs_of(wanted)]
-        lines = [line for _, line in sorted(overlaps, key=lambda overlap: overlap[0])]
-        return runs, lines + mixed_stamps(series, [source[step] for step in wanted if step in source])
+    def runs_of(self, steps):
+        return [(file, list(run)) for file, run in itertools.groupby(steps, key=self.source.get)]
+
+    def runs(self):
+        """Returns (file, steps) for each run of steps with one winner. The file is None if they're missing."""
+        return self.runs_of(self.wanted)
+
+    def losses(self):
+        """Returns (steps, winner, loser) for each run of steps that a file loses, in order of time."""
+        losses = [
+            (run, winner, loser)
+            for loser in self.files
+            for winner, run in self.runs_of(step for step in self.wanted if step in self.index_in[loser])
+            if winner != loser
+        ]
+        return sorted(losses, key=lambda loss: loss[0][0])
 
 
-def mixed_stamps(series, winners):
-    """`winners` has the file that wins each step, in order of time."""
+def overlap_lines(archive, series, cover):
+    lines = []
+    for run, winner, loser in cover.losses():
+        where = f"{place(series, run, winner.offsets[0])}: {winner.path}"
+        if loser.revision is not None and loser.revision != winner.revision:
+            lines.append(f"replaced: {where} replaces {loser.path}")
+        elif loser.revision is None or archive.rank(winner) >= archive.rank(loser):
+            lines.append(f"overlap: {where} is used, but isn't known to be newer than {loser.path}")
+    return lines
+
+
+def mixed_stamps_lines(series, cover):
     earliest = {}
-    for file in winners:
-        earliest.setdefault(file.offsets[0], file.path)
+    for file, _ in cover.runs():
+        if file:
+            earliest.setdefault(file.offsets[0], file.path)
     paths = " and ".join(list(earliest.values())[:2])
     line = f"mixed stamps: {' '.join(series)}: {paths} are stamped at different times in their steps"
     return [line] if len(earliest) > 1 else []
@@ -227,8 +245,9 @@ def expected_check(archive):
     for series, files in archive.usable.items():
         if files:
             extent = archive.steps_from(series, min(file.first for file in files), max(file.last for file in files))
-            runs, remarks = archive.cover(series, extent)
-            lines += [f"gap: {place(series, run, 0)}" for file, run, _ in runs if not file] + remarks
+            cover = Cover(archive, series, extent)
+            lines += [f"gap: {place(series, run, 0)}" for file, run in cover.runs() if not file]
+            lines += overlap_lines(archive, series, cover) + mixed_stamps_lines(series, cover)
 
     problems = sum(not line.startswith("replaced") for line in lines)
     usable = counted(sum(map(len, archive.usable.values())), "usable file", "usable files")
@@ -240,14 +259,15 @@ def pick_series(archive, series, first, last):
     """Returns pick's rows for one series, and the lines that it gives about them."""
     calendar = CALENDAR_OF[series.model]
     days = [day for day in days_in(calendar, archive.era) if first <= day and day[:len(last)] <= last]
-    runs, remarks = archive.cover(series, steps_on(days, series.table))
+    cover = Cover(archive, series, steps_on(days, series.table))
     rows = []
-    for file, run, indexes in runs:
+    for file, run in cover.runs():
         times = [label(series.table, step, file.offsets[0] if file else 0) for step in (run[0], run[-1])]
-        source = [indexes[0], indexes[-1], file.path] if file else ["", "", ""]
+        source = [cover.index_in[file][run[0]], cover.index_in[file][run[-1]], file.path] if file else ["", "", ""]
         rows.append(Row(*series, calendar, "read" if file else "missing", *times, len(run), *source))
 
-    warnings = [line for line in remarks if not line.startswith("replaced")]
+    warnings = [line for line in overlap_lines(archive, series, cover) if not line.startswith("replaced")]
+    warnings += mixed_stamps_lines(series, cover)
     if not days:
         warnings.append(f"no days: {' '.join(series)}: none of the period is in the {calendar} calendar")
     return rows, warnings
