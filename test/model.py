@@ -1,51 +1,18 @@
-#!/usr/bin/env python3
-"""Compares the built program, $PROGRAM, with a slow model on random archives.
+"""A slow model of check and pick, which gives their exit codes and all that they print.
 
-The model writes out every time step of every file, and then looks each wanted step up. It gives all
-that check and pick print, and their exit codes. It has its own calendars, and doesn't ask Python's.
+It writes out every time step of every file, and then looks each wanted step up. It has its own
+calendars, and doesn't ask Python's.
 """
 import collections
-import concurrent.futures
 import csv
 import functools
 import io
 import itertools
-import os
-import random
-import subprocess
 
-# Each has a leap rule to get wrong, the end of the Julian calendar, or an end of the range of years.
-ERAS = [range(1899, 1905), range(1999, 2002), range(1499, 1501), range(1582, 1584), range(0, 2), range(9998, 10000)]
 DECLARED = {"A": "standard", "A-2": "proleptic_gregorian", "B": "noleap", "C": "360_day"}
 CALENDAR_OF = {"A": "real", "A-2": "real", "B": "noleap", "C": "360_day"}
 CALENDARS = ["real", "noleap", "360_day"]
 MINUTES = {"6hrLev": 360, "3hr": 180, "E1hr": 60}
-TABLES = ["Oyr", "Amon", "day", *MINUTES]
-REVISIONS = {
-    "v0/": 0, "v8/": 8, "v9/": 9, "v10/": 10, "mirror/v10/": 10, "v12//": 12, "./v13/.//": 13,
-    "v010/": 10, f"v{2**63}/": 2**63, f"v{10**23 - 1}/": 10**23 - 1, f"v{10**23}/": 10**23,
-    "": None, "v11/latest/": None, "v14/../": None,
-}
-SITES = ["/data/", "/data/b/", "https://near/", "https://far/"]
-PREFIXES = [*SITES, "https://", "/data", "near", "/DATA/", "v", "v1", "mirror/"]
-
-COLUMNS = "has a space, a tab or a comma"
-BAD_NAMES = {
-    "README": "isn't a CMIP6 file name",
-    "v9/tas_day_B_hist_r1_gn.nc": "has no dates",
-    "v9/tas_day_B_hist_r1_gn_190001-190012.nc": "has dates that aren't written as its table's are",
-    "v9/tas_Amon_B_hist_r1_gn_190001-190013.nc": "has a month, a day or a time that's out of range",
-    "v9/tas_Odec_B_hist_r1_gn_1900-1910.nc": "has a table whose time step isn't known",
-    "total 48": "isn't a CMIP6 file name",
-    "9f86d081  v9/tas_day_B_hist_r1_gn_19000101-19001231.nc": COLUMNS,
-    "CMIP,B,/v9/orog_fx_B_hist_r1_gn.nc": COLUMNS,
-    "my data/tas_Odec_B_hist_r1_gn_1900-1910.nc": COLUMNS,
-    "9,1;/v9/tas_day_B_hist_r1_gn_19000101-19001231.nc": COLUMNS,
-    "12345;/v9/tas_day_B_hist_r1_gn_19000101-19001231.nc": "has a semicolon or a bar",
-    "12345|/v9/orog_fx_B_hist_r1_gn.nc": "has a semicolon or a bar",
-}
-SKIPPED = ["", "# a comment", "v9/orog_fx_B_hist_r1_gn.nc", "v9/tas_Amon_B_hist_r1_gn_190001-190012-clim.nc"]
-PADDINGS = ["", "\ufeff", "", " \ufeff\ufeff\t\ufeff ", ""]
 
 Series = collections.namedtuple("Series", "model experiment member table variable grid")
 Row = collections.namedtuple(
@@ -145,6 +112,8 @@ def suspicion(model, listed):
 
 
 class Archive:
+    """`files_of` has each series' files, and `bad_names` each bad line's reason. No date is outside the `era`."""
+
     def __init__(self, era, files_of, bad_names, prefixes=()):
         self.era, self.files_of, self.bad_names, self.prefixes = era, files_of, bad_names, prefixes
         self.declared = {series: files for series, files in sorted(files_of.items()) if series.model in DECLARED}
@@ -154,7 +123,7 @@ class Archive:
 
     def doubts(self):
         lines = [] if self.files_of else ["empty: no file with time steps is listed"]
-        lines += [f"bad name: {name} {BAD_NAMES[name]}" for name in sorted(self.bad_names)]
+        lines += [f"bad name: {name} {reason}" for name, reason in sorted(self.bad_names.items())]
         for model in sorted({series.model for series in self.files_of} - set(DECLARED)):
             count = sum(len(files) for series, files in self.files_of.items() if series.model == model)
             files = counted(count, "file is", "files are")
@@ -169,9 +138,6 @@ class Archive:
 
     def rank(self, file):
         return [*(file.path.startswith(prefix) for prefix in self.prefixes), True].index(True)
-
-    def options(self):
-        return [word for prefix in self.prefixes for word in ("--prefer", prefix)]
 
     def steps_from(self, series, first, last):
         return [step for step in all_steps(CALENDAR_OF[series.model], self.era, series.table) if first <= step <= last]
@@ -290,142 +256,3 @@ def expected_pick(archive, first, last):
     if incomplete:
         warnings.append(f"missing: steps of {incomplete} of {len(archive.usable)} series")
     return int(any(not line.startswith("no days") for line in warnings)), csv_lines(rows), warnings
-
-
-def random_files(rng, era, series, is_sound):
-    """A sound series is one file for the whole era, and parts of it in newer revisions."""
-    calendar = own_calendar(series.model)
-    if not is_sound and rng.random() < 0.25:
-        calendar = rng.choice(CALENDARS)  # The declaration may be wrong.
-    axis = all_steps(calendar, era, series.table)
-    month_starts = [at for at in range(1, len(axis)) if axis[at][0][:7] != axis[at - 1][0][:7]]
-
-    # There are few cuts, so that files often touch or tie.
-    cuts = [rng.choice(month_starts) if rng.random() < 0.5 else rng.randrange(len(axis)) for _ in range(4)]
-    cuts += [at for at in month_starts if axis[at][0] == "1500-03-01"] * 4  # After a Julian leap day.
-    length = MINUTES.get(series.table, 1)
-    folders = ["v8/", "v9/", "v10/"] if is_sound else rng.choices(list(REVISIONS), k=6)
-    files = set()
-    for folder in folders[:rng.randint(1, len(folders))]:
-        first, last = sorted(axis[max(rng.choice(cuts) - rng.randint(0, 1), 0)] for _ in range(2))
-        offsets = (rng.choice([0, length // 2, length - 1]),) * 2
-        if is_sound and folder == "v8/":
-            first, last = axis[0], axis[-1]
-        if not is_sound and rng.random() < 0.05:
-            first, last = last, first
-        if not is_sound and rng.random() < 0.05:
-            offsets = (offsets[0], rng.randrange(length))
-
-        stamps = (label(series.table, step, offset) for step, offset in zip((first, last), offsets))
-        dates = "-".join("".join(filter(str.isdigit, stamp)) for stamp in stamps)
-        name = "{variable}_{table}_{model}_{experiment}_{member}_{grid}".format(**series._asdict())
-        files.add(File(f"{folder}{name}_{dates}.nc", REVISIONS[folder], first, last, offsets))
-    return sorted(files, key=lambda file: file.path)
-
-
-def random_archive(rng):
-    era, is_sound = rng.choice(ERAS), rng.random() < 0.3
-    models = list(DECLARED) if is_sound else [*DECLARED, *DECLARED, "Other", "a"]
-    parts = [models, ["hist", "ssp"], ["r1", "r2"], TABLES, ["tas", "pr"], ["gn", "gr"]]
-
-    # Each series is like the one before in most parts of its name, so that a wrong join would show.
-    files_of, name = {}, [rng.choice(choices) for choices in parts]
-    for _ in range(rng.choice([0, 1, 2, 4, 8, 24])):
-        name = [rng.choice(choices) if rng.random() < 0.3 else part for part, choices in zip(name, parts)]
-        files_of[Series(*name)] = random_files(rng, era, Series(*name), is_sound)
-    return Archive(era, files_of, [name for name in BAD_NAMES if not is_sound and rng.random() < 0.1])
-
-
-def with_copies(rng, archive):
-    """Returns the archive with some of its files at other sites too, and some prefixes to prefer."""
-    def copies(files):
-        for file in files:
-            yield file
-            for site in rng.sample(SITES, rng.choice([0, 0, 1, 2])):
-                # A copy may be in another file's folder, so that unlike spans share a revision.
-                filed_as = rng.choice([file, *files])
-                folder = filed_as.path[:filed_as.path.rfind("/") + 1]
-                yield file._replace(path=site + folder + file.path.split("/")[-1], revision=filed_as.revision)
-
-    files_of = {series: list(dict.fromkeys(copies(files))) for series, files in archive.files_of.items()}
-    return Archive(archive.era, files_of, archive.bad_names, rng.choices(PREFIXES, k=rng.randint(1, 6)))
-
-
-def random_period(rng, era):
-    """The ends are near those of months, and some periods have no days in some calendars."""
-    days = days_in("real", era) + days_in("360_day", era)
-    if rng.random() < 0.1:
-        return (rng.choice([day for day in days if day[5:] in ("02-29", "02-30", "12-31")]),) * 2
-    ends = [day for day in days if day[8:] in ("01", "15", "28", "29", "30", "31")]
-    return [date[:rng.choice([4, 7, 10])] for date in sorted(rng.sample(ends, 2))]
-
-
-def compare(arguments, listing, expected):
-    """Returns what kinds of thing the run showed."""
-    command = [os.environ["PROGRAM"], *arguments, "--calendars", "calendars.csv", "-"]
-    done = subprocess.run(command, input="\n".join(listing), capture_output=True, encoding="utf-8")
-    exit_code, out, err = expected
-    for got, wanted in ((done.stdout.splitlines(), out), (done.stderr.splitlines(), err)):
-        assert got == wanted, (arguments, next(pair for pair in itertools.zip_longest(got, wanted) if pair[0] != pair[1]))
-    assert done.returncode == exit_code, (arguments, done.returncode)
-    return {f"{arguments[0]} {shown}" for shown in [exit_code, *(line.split(":")[0] for line in out + err)]}
-
-
-def write_calendars():
-    with open("calendars.csv", "w") as declarations:
-        declarations.write("model,calendar\n" + "".join(f"{model},{name}\n" for model, name in DECLARED.items()))
-
-
-def random_listing(rng, archive):
-    listing = [file.path for files in archive.files_of.values() for file in files] + archive.bad_names + SKIPPED
-    listing += rng.sample(listing, 3)
-    rng.shuffle(listing)
-    return [padding + line for padding, line in zip(itertools.cycle(PADDINGS), listing)]
-
-
-def missing_rows(lines):
-    return [line for line in lines if ",missing," in line]
-
-
-def try_seed(seed):
-    """Returns what kinds of thing its runs showed."""
-    rng = random.Random(seed)
-    plain = random_archive(rng)
-    listing = random_listing(rng, plain)
-    first, last = random_period(rng, plain.era)
-    pick = ["pick", "--from", first, "--to", last]
-    shown = compare(["check"], listing, expected_check(plain))
-    shown |= compare(pick, listing, expected_pick(plain, first, last))
-
-    ranked = with_copies(rng, plain)
-    listing = random_listing(rng, ranked)
-    expected = expected_pick(ranked, first, last)
-    compare(["check", *ranked.options()], listing, expected_check(ranked))
-    compare([*pick, *ranked.options()], listing, expected)
-
-    # The prefixes may change what's read, but never what's missing.
-    unranked = expected_pick(Archive(ranked.era, ranked.files_of, ranked.bad_names), first, last)
-    assert missing_rows(expected[1]) == missing_rows(unranked[1])
-    if expected[1] != unranked[1]:
-        shown.add("other rows")
-    return shown
-
-
-def main():
-    write_calendars()
-    reached = collections.Counter()
-    with concurrent.futures.ProcessPoolExecutor(max_workers=4) as pool:
-        for seed, trial in enumerate([pool.submit(try_seed, seed) for seed in range(100)]):
-            print("seed", seed)
-            reached.update(trial.result())
-
-    # A change to how archives are drawn mustn't stop any outcome from being compared.
-    in_both = ["0", "1", "empty", "bad name", "undeclared", "suspect", "left out", "overlap", "mixed stamps"]
-    for command, others in {"check": ["gap", "replaced"], "pick": ["missing", "no days"]}.items():
-        for shown in in_both + others:
-            assert reached[f"{command} {shown}"] >= 3, (command, shown)
-    assert reached["other rows"] >= 20
-
-
-if __name__ == "__main__":
-    main()
