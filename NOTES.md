@@ -20,11 +20,10 @@ None.
 ## Other rules
 ### Listings and names
 - A listing's lines end in LF, CR LF or CR. Blank lines, lines that start with `#` and repeats of a path are skipped in silence. So are fixed fields with no dates, and climatologies (`-clim`), which have no time steps to cover.
-- The length of a step comes from the table's name, and a file with dates is a bad name if its table gives none. That goes for decadal and sub-hourly tables, for a fixed field, and for a file of `Oclim` or `E1hrClimMon` whose name lacks `-clim`.
+- A file with dates is a bad name if its table gives no length of step. That goes for decadal and sub-hourly tables, for a fixed field, and for a file of `Oclim` or `E1hrClimMon` whose name lacks `-clim`.
 - A line with several paths is a bad name. So is a path through a folder that's named like a CMIP6 file, with `.nc` and at least five `_`, since it looks the same.
 - A line with other columns is a bad name even if it's a fixed field or a climatology. Its reason is the first of these that's true: it isn't UTF-8, it doesn't end in `.nc`, it has more than one file name, it has a space, a tab or a comma, or it has a semicolon or a bar. So `/data/v1/NAME;12345` gets `isn't a CMIP6 file name`, as `/data/v1/NAME,12345` does.
 - Bad names are sorted all together, whatever their reasons. A finding shows a tab, like any control character, as U+FFFD.
-- A model run is a model, an experiment and an ensemble member. So `historical` is never joined to the scenario that continues it.
 
 ### Steps, stamps and periods
 - A step that's shorter than a day is the part of the day that its stamp falls in, so 00:00 and 01:30 are one three-hourly step. A missing one is printed by its start.
