@@ -235,10 +235,6 @@ pub proof fn misses_what_no_file_holds(one: Series, pieces: [Piece], period: Spa
     any piece in pieces { piece.span.has(step) }
   }
 
-  prove every piece in pieces, step in piece.span.start..piece.span.end { period.has(step) } by {
-    prove pieces.count(other => other.span.has(step)) > 0
-  }
-
   prove every piece in pieces {
     if piece.source is none {
       piece.span.has(piece.span.start) and not one.holds(piece.span.start)
